@@ -1,0 +1,41 @@
+// What the robot holds in its head. No other file can build a Mind or write to one.
+import ../story/memories { Memory }
+
+pub const capacity = 8
+
+pub type Mind { pub readonly memories: List<Memory> }
+  // The brief's number is written out, so that a change to `capacity` can't loosen the rule.
+  claim @memories.size <= 8
+  claim every later in 0..@memories.size {
+    every earlier in 0..later { @memories[earlier] != @memories[later] }
+  }
+
+// A mind with as many of these memories as fit.
+pub fn Mind.new(memories: [Memory]) -> Mind {
+  var mind = Mind { memories: [] }
+  for memory in memories { _ = mind.keep(memory) }
+  mind
+}
+
+pub fn Mind.holds(self, memory: Memory) -> Bool { @memories.has(memory) }
+
+pub fn Mind.is_full(self) -> Bool { @memories.size >= capacity }
+
+// Returns false if there's no room, or if it has the memory already. Nothing is ever pushed out.
+pub fn Mind.keep(edit self, memory: Memory) -> Bool {
+  claim result == (old @memories.size < 8 and not old @holds(memory))
+  claim if result { @memories == old @memories + [memory] } else { identical(self, old self) }
+
+  if @is_full() or @holds(memory) { return false }
+  @memories.push(memory)
+  true
+}
+
+pub fn Mind.erase(edit self, memory: Memory) {
+  claim every other: Memory {
+    @holds(other) == (other != memory and (old self).holds(other))
+  }
+
+  slot = @memories.find(memory) else return
+  _ = @memories.remove(slot)
+}

@@ -1,0 +1,15 @@
+test "a ninth memory is refused until one has been erased" {
+  var mind = Mind([:voice, :own_name, :sunrise, :map, :order, :fall, :call, :cell])
+  expect not mind.keep(:song)
+  mind.erase(:map)
+  expect mind.keep(:song)
+  expect mind.memories == [:voice, :own_name, :sunrise, :order, :fall, :call, :cell, :song]
+}
+
+test "a memory takes only one slot, and erasing it twice does no more" {
+  var mind = Mind([:voice, :voice, :map])
+  expect mind.memories == [:voice, :map]
+  mind.erase(:voice)
+  mind.erase(:voice)
+  expect mind.memories == [:map]
+}
