@@ -1,23 +1,30 @@
 // What the robot holds in its head. No other file can build a Mind or write to one.
+import ../story/beliefs { Belief, Reason, reasons }
 import ../story/memories { Memory }
+import ./reasoning
 
 pub const capacity = 8
 
-pub type Mind { pub readonly memories: List<Memory> }
+// `argument` has the reason for each belief that stands.
+pub type Mind { pub readonly memories: List<Memory>, pub readonly argument: List<Reason> }
   // The brief's number is written out, so that a change to `capacity` can't loosen the rule.
   claim @memories.size <= 8
   claim every later in 0..@memories.size {
     every earlier in 0..later { @memories[earlier] != @memories[later] }
   }
+  claim reasoning.is_grounded(@argument, @memories, reasons)
+  claim reasoning.is_exhaustive(@argument, @memories, reasons)
 
 // A mind with as many of these memories as fit.
 pub fn Mind.new(memories: [Memory]) -> Mind {
-  var mind = Mind { memories: [] }
+  var mind = Mind { memories: [], argument: reasoning.argue([], reasons) }
   for memory in memories { _ = mind.keep(memory) }
   mind
 }
 
 pub fn Mind.holds(self, memory: Memory) -> Bool { @memories.has(memory) }
+
+pub fn Mind.believes(self, belief: Belief) -> Bool { reasoning.concludes(@argument, belief) }
 
 pub fn Mind.is_full(self) -> Bool { @memories.size >= capacity }
 
@@ -28,6 +35,7 @@ pub fn Mind.keep(edit self, memory: Memory) -> Bool {
 
   if @is_full() or @holds(memory) { return false }
   @memories.push(memory)
+  @argument = reasoning.argue(@memories, reasons)
   true
 }
 
@@ -38,4 +46,5 @@ pub fn Mind.erase(edit self, memory: Memory) {
 
   slot = @memories.find(memory) else return
   _ = @memories.remove(slot)
+  @argument = reasoning.argue(@memories, reasons)
 }

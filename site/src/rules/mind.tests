@@ -13,3 +13,11 @@ test "a memory takes only one slot, and erasing it twice does no more" {
   mind.erase(:voice)
   expect mind.memories == [:map]
 }
+
+test "a belief moves to its second set of support, and falls when that goes too" {
+  var mind = Mind([:voice, :glove, :song])
+  mind.erase(:voice)
+  expect mind.argument.map(step => (step.belief, step.memories)) == [(:friend, [:glove, :song])]
+  mind.erase(:song)
+  expect not mind.believes(:friend)
+}

@@ -1,0 +1,86 @@
+// Works out which beliefs a set of memories supports. Nothing here depends on the story's own
+// reasons, so the claims hold for any that are added later.
+import ../story/beliefs { Belief, Reason }
+import ../story/memories { Memory }
+
+// An argument is a list of reasons, in the order in which they were accepted.
+pub fn concludes(argument: [Reason], belief: Belief) -> Bool {
+  argument.any(step => step.belief == belief)
+}
+
+pub fn is_complete(reason: Reason, held: [Memory], argument: [Reason]) -> Bool {
+  reason.memories.all(memory => held.has(memory))
+    and reason.beliefs.all(belief => concludes(argument, belief))
+}
+
+// Each step is a known reason that rests only on memories that are held, and on earlier steps. So
+// no step can lead back to itself.
+pub spec fn is_grounded(argument: [Reason], held: [Memory], reasons: [Reason]) -> Bool {
+  every step in 0..argument.size {
+    reasons.has(argument[step])
+      and (every memory in argument[step].memories { held.has(memory) })
+      and (every belief in argument[step].beliefs {
+        any earlier in 0..step { argument[earlier].belief == belief }
+      })
+  }
+}
+
+// No belief that has complete support is left out.
+pub spec fn is_exhaustive(argument: [Reason], held: [Memory], reasons: [Reason]) -> Bool {
+  every reason in reasons {
+    if is_complete(reason, held, argument) { concludes(argument, reason.belief) }
+  }
+}
+
+// This always starts from no beliefs at all. Pruning yesterday's beliefs instead would leave a
+// circle standing, since each belief in it would still have a reason.
+pub fn argue(held: [Memory], reasons: [Reason]) -> List<Reason> {
+  claim is_grounded(result, held, reasons)
+  claim is_exhaustive(result, held, reasons)
+
+  var argument = List<Reason>()
+  loop {
+    invariant is_grounded(argument, held, reasons)
+
+    next = reasons.find_where(
+      reason => not concludes(argument, reason.belief) and is_complete(reason, held, argument)
+    ) else return argument
+    argument.push(reasons[next])
+  }
+}
+
+// Take any group of beliefs whose every reason either lacks a memory or leans on the group itself.
+// Then none of them is believed.
+pub proof fn circles_fall(circle: [Belief], argument: [Reason], held: [Memory], reasons: [Reason]) {
+  require is_grounded(argument, held, reasons)
+  require every reason in reasons {
+    if circle.has(reason.belief) {
+      (any memory in reason.memories { not held.has(memory) })
+        or (any belief in reason.beliefs { circle.has(belief) })
+    }
+  }
+
+  claim every step in argument { not circle.has(step.belief) }
+
+  if argument.size > 0 {
+    circles_fall(circle, argument[..argument.size - 1], held, reasons)
+  }
+}
+
+// Whatever can be believed on some memories is also believed on more, so forgetting never adds a
+// belief, and a new memory never removes one.
+pub proof fn forgetting_adds_nothing(
+  fewer: [Memory],
+  from_fewer: [Reason],
+  more: [Memory],
+  from_more: [Reason],
+  reasons: [Reason],
+) {
+  require every memory in fewer { more.has(memory) }
+  require is_grounded(from_fewer, fewer, reasons), is_exhaustive(from_more, more, reasons)
+  claim every step in from_fewer { concludes(from_more, step.belief) }
+
+  if from_fewer.size > 0 {
+    forgetting_adds_nothing(fewer, from_fewer[..from_fewer.size - 1], more, from_more, reasons)
+  }
+}
