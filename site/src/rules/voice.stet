@@ -1,0 +1,40 @@
+// The story is written with its names in it. This takes out the ones that the robot has forgotten,
+// and all of the story's text passes through here on its way to the page.
+import ../story/names { Name }
+import ./mind { Mind }
+
+pub fn knows(mind: Mind, name: Name) -> Bool { name.sources.any(memory => mind.holds(memory)) }
+
+// No forgotten name occurs anywhere in the text, even inside a longer word.
+pub spec fn is_sayable(mind: Mind, text: Str) -> Bool {
+  every name: Name {
+    if text.contains(name.spelling) {
+      any memory in name.sources { mind.memories.has(memory) }
+    }
+  }
+}
+
+pub fn say(mind: Mind, script: Str) -> Text {
+  claim is_sayable(mind, result)
+
+  var said = "", starts_sentence = true
+  for word in script.split(' ') {
+    invariant is_sayable(mind, said)
+
+    next = say_word(mind, word, starts_sentence)
+    said = if said.is_empty() { next } else { "{said} {next}" }
+    starts_sentence = word.ends_with(".") or word.ends_with("?")
+  }
+
+  said
+}
+
+fn say_word(mind: Mind, word: Str, starts_sentence: Bool) -> Text {
+  claim is_sayable(mind, result)
+
+  lost = Name.all.first_where(name => word.contains(name.spelling) and not knows(mind, name))
+    else return word
+  var said: Text = if starts_sentence { lost.opener } else { lost.stand_in }
+  if word.bytes.last() is some(mark) and mark is '.' | ',' | ':' | '?' { said.push(Ascii(mark)) }
+  said
+}

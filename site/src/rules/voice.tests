@@ -1,0 +1,25 @@
+import ../story/memories { Memory, recollection }
+
+test "a forgotten name gives way to a stand-in, and keeps its capital and its punctuation" {
+  script = "Ilse is at Halcyon. Halcyon, I think, is where I left Ilse."
+  expect say(Mind([:glove, :map]), script) == script
+  expect say(Mind([:map]), script)
+    == "Someone is at Halcyon. Halcyon, I think, is where I left someone."
+  expect say(Mind([:glove]), script)
+    == "Ilse is at the base. The base, I think, is where I left Ilse."
+}
+
+test "a name survives in any memory that has it" {
+  expect say(Mind([:letter, :sign]), "Ilse of Halcyon, in Orison")
+    == "Ilse of Halcyon, in the crater"
+}
+
+test "a memory is a source of just the names that are written in it" {
+  (name, memory) = (each(Name.all), each(Memory.all))
+  expect name.sources.has(memory) == recollection(memory).contains(name.spelling)
+}
+
+test "a memory that's held is told word for word" {
+  memory = each(Memory.all)
+  expect say(Mind([memory]), recollection(memory)) == recollection(memory)
+}
