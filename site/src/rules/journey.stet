@@ -1,0 +1,100 @@
+// One descent: where the robot has been, what it holds, and which moves it may make.
+import ../story/beliefs { Belief }
+import ../story/memories { Memory, first_memories }
+import ../story/places { Place }
+import ./mind { Mind }
+
+pub type Move = go(Place) | keep | let_pass | erase(Memory)
+
+// `offer` is the experience in front of the robot. It isn't a memory yet, and supports nothing.
+// `told` has each belief that has ever stood, in order, so that the narration can show its gap.
+pub type Journey {
+  pub readonly mind: Mind,
+  pub readonly place: Place,
+  pub readonly behind: List<Place>,
+  pub readonly offer: Memory?,
+  pub readonly told: List<Belief>,
+}
+  claim every step in @mind.argument { @told.has(step.belief) }
+
+pub fn Journey.new() -> Journey {
+  mind = Mind(first_memories)
+  told = mind.argument.map(step => step.belief)
+  Journey { mind, place: :rim, behind: [], offer: none, told }
+}
+
+// A move that isn't allowed is skipped, so no list of moves can break a rule.
+pub fn replay(moves: [Move]) -> Journey {
+  var journey = Journey()
+  for move in moves { _ = journey.play(move) }
+  journey
+}
+
+pub fn Journey.route(self) -> List<Place> { @behind + [@place] }
+
+pub fn Journey.ways_down(self) -> List<Place> {
+  Place.all.filter(place => place.ledge == @place.ledge + 1)
+}
+
+pub fn is_open(mind: Mind, gate: Belief?) -> Bool {
+  belief = gate else return true
+  mind.believes(belief)
+}
+
+pub fn Journey.allows(self, move: Move) -> Bool {
+  match move {
+    :go(place) => @offer is none and place.ledge == @place.ledge + 1 and is_open(@mind, place.gate)
+    :keep => @offer is not none and not @mind.is_full()
+    :let_pass => @offer is not none
+    :erase(memory) => @mind.holds(memory)
+  }
+}
+
+// Returns false if the move isn't allowed. Erasing a memory gives its slot to the offer, if any.
+pub fn Journey.play(edit self, move: Move) -> Bool {
+  claim result == old @allows(move)
+  claim if not result { identical(self, old self) }
+
+  // The robot loses a memory only when the player erases that one, and gains only what's offered.
+  claim every memory in old @mind.memories { @mind.holds(memory) or move == :erase(memory) }
+  claim every memory in @mind.memories { (old @mind).holds(memory) or old @offer == memory }
+
+  // It goes down a ledge at a time, and never by a way whose belief has fallen.
+  claim if @place != old @place {
+    @place.ledge == old @place.ledge + 1
+      and if @place.gate is some(belief) { (old @mind).believes(belief) }
+  }
+
+  if not @allows(move) { return false }
+  match move {
+    :go(place) => {
+      @behind.push(@place)
+      @place = place
+      @offer = place.memory
+    }
+    :keep => @keep_offer()
+    :let_pass => @offer = none
+    :erase(memory) => {
+      @mind.erase(memory)
+      @told = with_new_beliefs(@told, @mind)
+      @keep_offer()
+    }
+  }
+
+  true
+}
+
+fn Journey.keep_offer(edit self) {
+  memory = @offer.take() else return
+  _ = @mind.keep(memory)
+  @told = with_new_beliefs(@told, @mind)
+}
+
+fn with_new_beliefs(told: [Belief], mind: Mind) -> List<Belief> {
+  told + mind.argument.map(step => step.belief).filter(belief => not told.has(belief))
+}
+
+// Whatever the robot forgets, there's still a way down from everywhere but the bottom.
+pub proof fn is_never_stranded(mind: Mind, from: Place) {
+  claim from == :door or any to: Place { to.ledge == from.ledge + 1 and is_open(mind, to.gate) }
+}
