@@ -1,0 +1,60 @@
+// What the robot says. None of it is stored: it's all told afresh from the mind as it is now.
+import ../story/beliefs { Belief }
+import ../story/scenes
+import ../story/script { Ground, Line }
+import ./journey { Journey }
+import ./mind { Mind }
+import ./voice { is_sayable, knows, say }
+
+pub fn has_ground(mind: Mind, ground: Ground) -> Bool {
+  match ground {
+    :always => true
+    :holding(memory) => mind.holds(memory)
+    :believing(belief) => mind.believes(belief)
+    :knowing(name) => knows(mind, name)
+  }
+}
+
+pub fn tell(mind: Mind, lines: [Line]) -> Text {
+  claim is_sayable(mind, result)
+
+  var script = List<Text>()
+  for line in lines {
+    text = if has_ground(mind, line.ground) { line.text } else { line.otherwise }
+    if not text.is_empty() { script.push(text) }
+  }
+
+  say(mind, script.join(" "))
+}
+
+pub fn scene(journey: Journey) -> Text {
+  claim is_sayable(journey.mind, result)
+
+  thought = tell(journey.mind, [scenes.thought(journey.place)])
+  say(journey.mind, "{scenes.sight(journey.place)} {thought}".trim())
+}
+
+pub data Conclusion { because: Text, statement: Text }
+
+// A belief's place in the robot's account of itself. It's a gap once the belief has fallen.
+pub data Passage { key belief: Belief, conclusion: Conclusion? }
+
+pub fn account(journey: Journey) -> List<Passage> {
+  claim every belief: Belief {
+    journey.mind.believes(belief)
+      == (any passage in result { passage.belief == belief and passage.conclusion is not none })
+  }
+
+  claim every passage in result {
+    if passage.conclusion is some(said) {
+      is_sayable(journey.mind, said.because) and is_sayable(journey.mind, said.statement)
+    }
+  }
+
+  journey.told.map(belief => Passage { belief, conclusion: conclusion(journey.mind, belief) })
+}
+
+fn conclusion(mind: Mind, belief: Belief) -> Conclusion? {
+  reason = try mind.argument.first_where(step => step.belief == belief)
+  Conclusion { because: say(mind, reason.because), statement: say(mind, belief.statement) }
+}

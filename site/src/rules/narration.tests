@@ -1,0 +1,34 @@
+import ./journey { Move, replay }
+
+fn sentences(moves: [Move]) -> List<Text> {
+  account(replay(moves))
+    .map(passage => passage.conclusion.map(said => "{said.because} {said.statement}") else "(gap)")
+}
+
+test "a conclusion joins the end of the account, and leaves a gap where it stood" {
+  expect sentences([:go(:cairn), :keep, :erase(:map)]) == [
+    "(gap)",
+    "(gap)",
+    "I have a name, and I have been teased. I am somebody.",
+    "The voice has a name, and it is Ilse. I have a friend below.",
+  ]
+}
+
+test "a conclusion that finds other support is told with its new reason" {
+  told = sentences([:go(:cairn), :keep, :go(:tracks), :keep, :erase(:glove)])
+  expect told.last() == "The one who laughed also slowed down for me. I have a friend below."
+}
+
+test "a conclusion can outlive the name in it" {
+  moves: List<Move> = [:go(:cairn), :keep, :go(:tracks), :keep, :go(:overlook)]
+  expect sentences(moves + [:erase(:fall)])
+    .has("A lamp is burning, and I know whose. Ilse is alive.")
+  expect sentences(moves + [:erase(:glove)])
+    .has("A lamp is burning, and I know whose. Someone is alive.")
+}
+
+test "the scene changes under the robot when it forgets why it came there" {
+  moves: List<Move> = [:go(:cairn), :keep, :go(:bench), :let_pass]
+  expect scene(replay(moves)).ends_with("a tune comes loose. Ilse sat on the left.")
+  expect scene(replay(moves + [:erase(:voice)])).ends_with("I wonder who the seat is for.")
+}
