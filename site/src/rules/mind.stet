@@ -26,6 +26,11 @@ pub fn Mind.holds(self, memory: Memory) -> Bool { @memories.has(memory) }
 
 pub fn Mind.believes(self, belief: Belief) -> Bool { reasoning.concludes(@argument, belief) }
 
+// Every set of support that's complete, including the spare ones that the argument didn't need.
+pub fn Mind.complete_reasons(self) -> List<Reason> {
+  reasons.filter(reason => reasoning.is_complete(reason, @memories, @argument))
+}
+
 pub fn Mind.is_full(self) -> Bool { @memories.size >= capacity }
 
 // Returns false if there's no room, or if it has the memory already. Nothing is ever pushed out.

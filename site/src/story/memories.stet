@@ -1,32 +1,33 @@
 // Everything that the robot could remember. It wakes with the first six, and finds the rest.
-pub table Memory | title: Str {
-  voice          | "A voice"
-  own_name       | "My name"
-  sunrise        | "Sunrise"
-  map            | "The map"
-  order          | "Work order"
-  fall           | "The fall"
-  call           | "The last call"
-  glove          | "Her name"
-  cell           | "A spare cell"
-  footprints     | "Two tracks"
-  song           | "A song"
-  window         | "One window"
-  wreck          | "The other one"
-  ledger         | "The ledger"
-  sign           | "The sign"
-  promise        | "A promise"
-  reflection     | "My face"
-  knock          | "Knocking"
-  seedling       | "A green leaf"
-  frost          | "Frost"
-  snow           | "Rising snow"
-  scorch         | "An empty pad"
-  drawing        | "A drawing"
-  letter         | "The letter"
-  socket         | "A socket"
-  lantern        | "A low lamp"
-  breath         | "Breath"
+// `mention` is how it refers to one in the middle of a sentence.
+pub table Memory | title: Str      | mention: Str {
+  voice          | "A voice"       | "a voice"
+  own_name       | "My name"       | "my name"
+  sunrise        | "Sunrise"       | "a sunrise"
+  map            | "The map"       | "a map"
+  order          | "Work order"    | "an order"
+  fall           | "The fall"      | "a fall"
+  call           | "The last call" | "nine seconds of radio"
+  glove          | "Her name"      | "her name"
+  cell           | "A spare cell"  | "a spare cell"
+  footprints     | "Two tracks"    | "two lines of tracks"
+  song           | "A song"        | "five notes"
+  window         | "One window"    | "one window"
+  wreck          | "The other one" | "a stopped robot"
+  ledger         | "The ledger"    | "a line of accounts"
+  sign           | "The sign"      | "a painted sign"
+  promise        | "A promise"     | "a promise"
+  reflection     | "My face"       | "my face"
+  knock          | "Knocking"      | "three knocks"
+  seedling       | "A green leaf"  | "a bean plant"
+  frost          | "Frost"         | "some frost"
+  snow           | "Rising snow"   | "snow going up"
+  scorch         | "An empty pad"  | "an empty pad"
+  drawing        | "A drawing"     | "a drawing"
+  letter         | "The letter"    | "a letter"
+  socket         | "A socket"      | "a socket"
+  lantern        | "A low lamp"    | "a low lamp"
+  breath         | "Breath"        | "a breath"
 }
 
 pub const first_memories: [Memory; _] = [:voice, :own_name, :sunrise, :map, :order, :fall]

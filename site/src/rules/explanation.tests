@@ -1,0 +1,27 @@
+import ../story/memories { first_memories }
+import ./journey { Move, replay }
+
+test "the evidence goes down through other beliefs to the memories" {
+  journey = replay([:go(:mast), :keep, :go(:tracks), :keep, :go(:overlook), :erase(:order)])
+  expect explain(journey) == Explanation {
+    greeting: "My name is Tuppence.",
+    answer: "I came because someone is waiting, and I am late.",
+    evidence: "I know this because I kept a voice, my name, two lines of tracks and one window.",
+    remainder: "I also have a fall. It proves nothing. I kept it anyway. "
+      + "There is one gap in my account. I hope that it was small.",
+  }
+}
+
+test "a robot with nothing left still has an answer" {
+  expect explain(replay(first_memories.map(memory => Move.erase(memory)))) == Explanation {
+    greeting: "I am a machine.",
+    answer: "I came because the ground sloped.",
+    evidence: "If there was more to it, I did not keep it.",
+    remainder: "There are 3 gaps in my account. I hope that they were small.",
+  }
+}
+
+test "it blames the slope only when it believes nothing" (held: List<Memory>) {
+  mind = Mind(held)
+  expect (motive_of(mind) == :gravity) == mind.argument.is_empty()
+}
