@@ -1,10 +1,11 @@
 // One descent: where the robot has been, what it holds, and which moves it may make.
 import ../story/beliefs { Belief }
+import ../story/endings { Ending }
 import ../story/memories { Memory, first_memories }
 import ../story/places { Place }
 import ./mind { Mind }
 
-pub type Move = go(Place) | keep | let_pass | erase(Memory)
+pub type Move = go(Place) | keep | let_pass | erase(Memory) | finish(Ending)
 
 // `offer` is the experience in front of the robot. It isn't a memory yet, and supports nothing.
 // `told` has each belief that has ever stood, in order, so that the narration can show its gap.
@@ -14,13 +15,14 @@ pub type Journey {
   pub readonly behind: List<Place>,
   pub readonly offer: Memory?,
   pub readonly told: List<Belief>,
+  pub readonly ending: Ending?,
 }
   claim every step in @mind.argument { @told.has(step.belief) }
 
 pub fn Journey.new() -> Journey {
   mind = Mind(first_memories)
   told = mind.argument.map(step => step.belief)
-  Journey { mind, place: :rim, behind: [], offer: none, told }
+  Journey { mind, place: :rim, behind: [], offer: none, told, ending: none }
 }
 
 // A move that isn't allowed is skipped, so no list of moves can break a rule.
@@ -42,11 +44,13 @@ pub fn is_open(mind: Mind, gate: Belief?) -> Bool {
 }
 
 pub fn Journey.allows(self, move: Move) -> Bool {
+  if @ending is not none { return false }
   match move {
     :go(place) => @offer is none and place.ledge == @place.ledge + 1 and is_open(@mind, place.gate)
     :keep => @offer is not none and not @mind.is_full()
     :let_pass => @offer is not none
     :erase(memory) => @mind.holds(memory)
+    :finish(ending) => @place == :door and is_open(@mind, ending.gate)
   }
 }
 
@@ -65,6 +69,13 @@ pub fn Journey.play(edit self, move: Move) -> Bool {
       and if @place.gate is some(belief) { (old @mind).believes(belief) }
   }
 
+  // The same goes for an ending, which is final.
+  claim if @ending != old @ending {
+    old @ending is none
+      and @place == :door
+      and if @ending?.gate is some(belief) { @mind.believes(belief) }
+  }
+
   if not @allows(move) { return false }
   match move {
     :go(place) => {
@@ -79,6 +90,7 @@ pub fn Journey.play(edit self, move: Move) -> Bool {
       @told = with_new_beliefs(@told, @mind)
       @keep_offer()
     }
+    :finish(ending) => @ending = ending
   }
 
   true
@@ -94,7 +106,8 @@ fn with_new_beliefs(told: [Belief], mind: Mind) -> List<Belief> {
   told + mind.argument.map(step => step.belief).filter(belief => not told.has(belief))
 }
 
-// Whatever the robot forgets, there's still a way down from everywhere but the bottom.
+// Whatever the robot forgets, there's still a way down, and something to do at the bottom.
 pub proof fn is_never_stranded(mind: Mind, from: Place) {
   claim from == :door or any to: Place { to.ledge == from.ledge + 1 and is_open(mind, to.gate) }
+  claim any ending: Ending { is_open(mind, ending.gate) }
 }

@@ -1,3 +1,4 @@
+import ../story/endings { epilogue }
 import ./journey { Move, replay }
 
 fn sentences(moves: [Move]) -> List<Text> {
@@ -31,4 +32,13 @@ test "the scene changes under the robot when it forgets why it came there" {
   moves: List<Move> = [:go(:cairn), :keep, :go(:bench), :let_pass]
   expect scene(replay(moves)).ends_with("a tune comes loose. Ilse sat on the left.")
   expect scene(replay(moves + [:erase(:voice)])).ends_with("I wonder who the seat is for.")
+}
+
+test "an epilogue is told from what's left" {
+  expect tell(Mind([:voice, :glove, :promise]), epilogue(:warmth)).ends_with(
+    "it is the voice. “Ilse,” I say, and she sits down in the snow and laughs. I apologize about the tea."
+  )
+  expect tell(Mind([]), epilogue(:warmth)).ends_with(
+    "I would like to keep it. I ask what she is called. Her face does something. Then she tells me."
+  )
 }

@@ -1,0 +1,57 @@
+// Whole descents, played at random.
+import random
+
+import ../story/beliefs { reasons }
+import ../story/endings { Ending }
+import ../story/motives { Motive }
+import ../story/places { Place }
+import ./explanation
+import ./journey { Journey, Move }
+
+fn choose_move(journey: Journey, edit rng: random.Rng) -> Move? {
+  var moves: List<Move> = [:keep, :let_pass]
+  moves += journey.ways_down().map(place => Move.go(place))
+  moves += Ending.all.map(ending => Move.finish(ending))
+  if journey.offer is not none and journey.mind.is_full() {
+    moves += journey.mind.memories.map(memory => Move.erase(memory))
+  }
+
+  rng.choice(moves.filter(move => journey.allows(move)))
+}
+
+// Every state of one descent, from the rim to its ending.
+pub fn wander(seed: Int) -> List<Journey> {
+  var rng = random.new(seed), journey = Journey()
+  var states: List<Journey> = [journey]
+  while choose_move(journey, edit rng) is some(move) {
+    _ = journey.play(move)
+    states.push(journey)
+  }
+
+  states
+}
+
+test "a descent visits ten places, ends, and then allows nothing" (seed: Int) {
+  last = wander(seed).last() else panic("a descent has a first state")
+  expect last.route().map(place => place.ledge) == [0, 1, 2, 3, 4, 5, 6, 7, 8, 9]
+  expect last.ending is not none
+  expect not last.mind.memories.any(memory => last.allows(:erase(memory)))
+}
+
+test "every place, reason, motive and ending can be reached by play" {
+  set_time_limit(120s)
+  var places = Set.of(Place.all), endings = Set.of(Ending.all), motives = Set.of(Motive.all)
+  var unused = copy reasons
+  for seed in 0..3000 {
+    for journey in wander(seed) {
+      places.swap_remove(journey.place)
+      unused.retain(reason => not journey.mind.argument.has(reason))
+      if journey.ending is some(ending) {
+        endings.swap_remove(ending)
+        motives.swap_remove(explanation.motive_of(journey.mind))
+      }
+    }
+  }
+
+  expect places.keys() == [] and endings.keys() == [] and motives.keys() == [] and unused == []
+}
