@@ -1,0 +1,26 @@
+// Which part of the world the canvas shows.
+import ./geometry { Point }
+import ./terrain
+
+// This much of the world always fits, which is enough for one ledge and the next.
+const least_width = 760.0
+const least_height = 530.0
+
+// `origin` is where the world's origin falls on the canvas, and `scale` is pixels to a world's
+// unit. `depth` goes from 0 at the rim to 1 at the door.
+pub data Camera { width: F64, height: F64, origin: Point, scale: F64, depth: F64 }
+
+pub fn Camera.new(width: F64, height: F64, depth: F64) -> Camera {
+  scale = min(width / least_width, height / least_height)
+  x = depth * terrain.door_x
+  y = min(x, terrain.floor_x - terrain.ledge_width) / terrain.ledge_width * terrain.ledge_drop
+  anchor = Point(width / 2.0 - 240.0 * scale, height - 335.0 * scale)
+  Camera { width, height, origin: anchor - Point(x, y) * scale, scale, depth }
+}
+
+pub fn Camera.to_screen(self, point: Point) -> Point { @origin + point * @scale }
+
+pub fn Camera.world_x(self, screen_x: F64) -> F64 { (screen_x - @origin.x) / @scale }
+
+// The size of things that are too far off to change with the camera, in pixels to a unit.
+pub fn Camera.far_scale(self) -> F64 { min(@width / least_width, @height / least_height) }
