@@ -39,3 +39,29 @@ main {
 }
 
 h1 { margin: 0 auto 0 0; font: italic 400 1.6rem/1.2 var(--serif); letter-spacing: 0 }
+
+.mind { grid-area: mind; padding: 0 1rem 1rem }
+
+.story {
+  grid-area: story;
+  display: flex;
+  flex-direction: column;
+  min-height: 0;
+  background: var(--panel);
+  border-left: 1px solid var(--rule);
+}
+
+.narration { flex: 1; overflow-y: auto; position: relative; scrollbar-width: thin }
+
+.eyebrow {
+  margin: 0;
+  font: 400 0.7rem/1.4 var(--mono);
+  letter-spacing: 0.12em;
+  text-transform: uppercase;
+  color: var(--faint);
+}
+
+.eyebrow b { font-weight: inherit; color: var(--memory) }
+.recollection { margin: 0; font: italic 1.05rem/1.35 var(--serif); color: var(--memory) }
+
+@keyframes appear { from { opacity: 0 } }

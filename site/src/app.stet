@@ -1,10 +1,18 @@
+import ./views/decision { Decision }
 import ./views/landscape { Landscape }
+import ./views/slots { Slots }
+import ./views/story { Account, Scene }
 
 view Page() {
   <main class="dark">
     <div class="stage">
       <Landscape/>
       <header><h1>"Room for Eight Memories"</h1></header>
+    </div>
+    <section class="mind" aria-label="My memories"><Slots/></section>
+    <div class="story">
+      <div class="narration"><Scene/><Account/></div>
+      <Decision/>
     </div>
   </main>
 }

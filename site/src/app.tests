@@ -1,5 +1,7 @@
 import test_tabs { css, open_tab, wait }
 
+import ./player { carry_the_cell_down, erase, open_game, walk, walk_and_keep, way }
+
 with test_tabs
 
 test "the canvas shows a sunrise over dark ground" {
@@ -9,4 +11,85 @@ test "the canvas shows a sunrise over dark ground" {
   sun_y = box.height - 371.0 * min(box.width / 760.0, box.height / 530.0)
   expect tab.color_at(css("canvas"), box.width * 0.53, sun_y).r > 220
   expect tab.color_at(css("canvas"), 20.0, box.height - 20.0).r < 60
+}
+
+test "the robot wakes with six memories, and three conclusions" {
+  tab = open_game()
+  expect tab.texts(css(".slots li")) == [
+    "A voice", "My name", "Sunrise", "The map", "Work order", "The fall", "Empty", "Empty",
+    "6 of 8 memories",
+  ]
+  expect tab.texts(css(".conclusion")) == [
+    "I have a map, and I saw where the sun rose. I know the way.",
+    "I have an order, and a map to go with it. I was sent.",
+    "I have a name, and I have been teased. I am somebody.",
+  ]
+}
+
+test "a ninth memory can be kept only in place of another" {
+  tab = open_game()
+  walk_and_keep(tab, 2)
+  walk_and_keep(tab, 3)
+  expect tab.texts(css(".tally")) == ["8 of 8 memories"]
+  walk(tab, 1)
+  expect not tab.is_visible("Keep it") and tab.is_visible("690 m below the rim")
+  tab.click("The fall")
+  tab.click("Put it back")
+  tab.click("Sunrise")
+  tab.click("Erase it for “One window”")
+  expect tab.texts(css(".slot")) == [
+    "A voice", "My name", "The map", "Work order", "The fall", "Her name", "A song", "One window",
+  ]
+}
+
+test "erasing a memory takes its conclusions, and closes their way" {
+  tab = open_game()
+  walk_and_keep(tab, 2)
+  expect tab.is_enabled(way(3)) and tab.has_text(way(3), "because “I have a friend”")
+  erase(tab, "A voice")
+  wait(4s)
+  expect tab.texts(css(".conclusion strong")) == ["I know the way.", "I was sent."]
+  expect tab.count(css(".gap")) == 2
+  expect tab.is_disabled(way(3)) and tab.has_text(way(3), "needs “I have a friend”")
+}
+
+test "a double click makes one move" {
+  tab = open_game()
+  walk(tab, 2)
+  tab.double_click("Keep it")
+  wait(3s)
+  expect tab.is_visible("230 m below the rim") and tab.count(css(".slot")) == 7
+}
+
+test "a whole descent ends with an explanation and a deed, and can be played again" {
+  tab = open_game()
+  carry_the_cell_down(tab)
+  expect tab.is_visible("2,070 m below the rim")
+  expect tab.texts(css(".explanation p")) == [
+    "My name is Tuppence.",
+    "I came because Ilse is cold, and I am carrying the heat.",
+    "I know this because I kept a voice, her name, a spare cell, one window and some frost. "
+      + "There are 2 gaps in my account. I hope that they were small.",
+  ]
+  expect tab.texts(css(".choice span"))
+    == ["Fit the spare cell", "Knock three times", "Wipe my treads", "Wait by the door"]
+  expect tab.is_visible("3 other things did not occur to me.")
+  tab.click(way(1))
+  expect tab.texts(css("h2")) == ["Warmth"] and tab.has_text(css(".prose"), "about the tea.")
+  tab.click("A voice")
+  expect tab.count(css(".erase")) == 0
+  tab.click("Put it back")
+  tab.click("Go down again")
+  expect tab.is_visible("0 m below the rim") and tab.count(css(".gap")) == 0
+}
+
+test "the explanation changes if the robot forgets at the door" {
+  tab = open_game()
+  carry_the_cell_down(tab)
+  erase(tab, "Her name")
+  expect tab.is_visible("I came because something here is broken, and I have the part.")
+  erase(tab, "Frost")
+  erase(tab, "My name")
+  expect tab.is_visible("I came because the ground sloped.")
+  expect tab.texts(css(".choice")) == ["Wait by the door"]
 }

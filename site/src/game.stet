@@ -1,0 +1,45 @@
+// The state of the game. Only the moves are stored, and all the rest follows from them.
+import ./rules/journey as rules { Move }
+import ./story/memories { Memory }
+
+pub const walking_time = 2400ms
+
+var moves: List<Move> = []
+var picked: Memory? = none
+
+pub live journey = rules.replay(@moves)
+pub live mind = @journey.mind
+
+// The memory that the player has opened, to read it or to erase it.
+pub live selected = if @picked is some(memory) and @mind.holds(memory) { @picked } else { none }
+
+pub live is_walking = walk.running
+
+// The robot doesn't meet an experience until it gets there.
+pub live offer = if @is_walking { none } else { @journey.offer }
+
+pub fn play(move: Move) {
+  if @is_walking or not @journey.allows(move) { return }
+  @moves.push(move)
+  @picked = none
+  if move is :go(_) { walk() }
+}
+
+action walk() {
+  restart if running
+
+  await sleep(walking_time)
+}
+
+pub fn toggle(memory: Memory) {
+  if @is_walking { return }
+  @picked = if @selected == memory { none } else { memory }
+}
+
+pub fn deselect() { @picked = none }
+
+pub fn start_over() {
+  walk.stop()
+  @moves = []
+  @picked = none
+}

@@ -1,0 +1,92 @@
+// Whatever the player has to decide next.
+import ../game
+import ../rules/journey { Move }
+import ../rules/voice { say }
+import ../story/beliefs { Belief }
+import ../story/endings { Ending }
+import ../story/memories { Memory, recollection }
+
+pub view Decision() {
+  <section id="decision" class="decision" aria-label="Your decision" tabindex="-1">
+    if game.is_walking {
+      <h3 class="eyebrow">"On my way"</h3>
+    } else if game.selected is some(memory) {
+      <OpenMemory memory={memory}/>
+    } else if game.offer is some(memory) {
+      <Offer memory={memory}/>
+    } else if game.journey.ending is not none {
+      <Afterword/>
+    } else if game.journey.place == :door {
+      <Deeds/>
+    } else {
+      <Ways/>
+    }
+  </section>
+}
+
+view Ways() {
+  <h3 class="eyebrow">"Which way down?"</h3>
+  for place in game.journey.ways_down() {
+    <Choice move={:go(place)} title={place.shape()} gate={place.gate}/>
+  }
+}
+
+view Deeds() {
+  live open = Ending.all.filter(ending => game.journey.allows(:finish(ending)))
+  live closed = Ending.all.size - @open.size
+
+  <h3 class="eyebrow">"What do I do?"</h3>
+  <div class="deeds">
+    for ending in @open {
+      <Choice move={:finish(ending)} title={ending.deed} gate={ending.gate}/>
+    }
+  </div>
+  if @closed > 0 {
+    <p class="hint">"{@closed.with_noun("other thing", "other things")} did not occur to me."</p>
+  }
+}
+
+view Choice(move: Move, title: Str, gate: Belief?) {
+  live is_open = game.journey.allows(move)
+
+  <button class="plain choice" disabled={not @is_open} on.click={game.play(move)}>
+    <span>{title}</span>
+    if gate is some(belief) {
+      <small>
+        if @is_open { "because “{belief.title}”" } else { "needs “{belief.title}”" }
+      </small>
+    }
+  </button>
+}
+
+view Offer(memory: Memory) {
+  <h3 class="eyebrow">"Something new: " <b>{memory.title}</b></h3>
+  if game.mind.is_full() {
+    <p class="ask">"All eight slots are full. To keep this, choose a memory to erase."</p>
+  }
+  <footer>
+    if not game.mind.is_full() {
+      <button class="keep" on.click={game.play(:keep)}>"Keep it"</button>
+    }
+    <button on.click={game.play(:let_pass)}>"Let it pass"</button>
+  </footer>
+}
+
+view OpenMemory(memory: Memory) {
+  <h3 class="eyebrow">"Memory: " <b>{memory.title}</b></h3>
+  <p class="recollection">{say(game.mind, recollection(memory))}</p>
+  <footer>
+    if game.journey.allows(:erase(memory)) {
+      <button class="erase" on.click={game.play(:erase(memory))}>
+        if game.offer is some(offer) { "Erase it for “{offer.title}”" } else { "Erase it" }
+      </button>
+    }
+    <button on.click={game.deselect()}>"Put it back"</button>
+  </footer>
+}
+
+view Afterword() {
+  <footer>
+    <button class="keep" on.click={game.start_over()}>"Go down again"</button>
+  </footer>
+}

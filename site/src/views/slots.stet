@@ -1,0 +1,57 @@
+// The eight slots, and the experience that's waiting for one.
+import icons { Icon }
+
+import ../game
+import ../rules/mind { capacity }
+import ../story/memories { Memory }
+
+pub view Slots() {
+  live held = game.mind.memories
+
+  <ul class="slots" class.choosing={game.offer is not none and game.mind.is_full()}>
+    for memory in @held { <li><Slot memory={memory}/></li> }
+    for slot in @held.size..capacity { <li class="vacant">"Empty"</li> }
+    if game.offer is some(memory) {
+      <li class="offered"><small>"New"</small><Icon name={icon(memory)}/>{memory.title}</li>
+    } else {
+      <li class="tally"><b>"{@held.size} of {capacity}"</b>" memories"</li>
+    }
+  </ul>
+}
+
+view Slot(memory: Memory) {
+  <button class="plain slot" aria-pressed={game.selected == memory} on.click={game.toggle(memory)}>
+    <Icon name={icon(memory)}/>
+    {memory.title}
+  </button>
+}
+
+table icon(memory: Memory) -> icons.Drawing {
+  :voice      => icons.audio_lines
+  :own_name   => icons.tag
+  :sunrise    => icons.sunrise
+  :map        => icons.map
+  :order      => icons.clipboard_list
+  :fall       => icons.zap
+  :call       => icons.radio_tower
+  :glove      => icons.hand
+  :cell       => icons.battery_full
+  :footprints => icons.footprints
+  :song       => icons.music
+  :window     => icons.telescope
+  :wreck      => icons.bot_off
+  :ledger     => icons.receipt_text
+  :sign       => icons.signpost
+  :promise    => icons.coffee
+  :reflection => icons.scan_eye
+  :knock      => icons.ear
+  :seedling   => icons.sprout
+  :frost      => icons.snowflake
+  :snow       => icons.sparkles
+  :scorch     => icons.rocket
+  :drawing    => icons.pencil_line
+  :letter     => icons.mail_open
+  :socket     => icons.plug
+  :lantern    => icons.lamp
+  :breath     => icons.wind
+}

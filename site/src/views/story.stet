@@ -1,0 +1,57 @@
+// The robot's narration: where it is, and what it concludes.
+import ../game
+import ../rules/explanation
+import ../rules/narration { Passage }
+import ../rules/voice { say }
+import ../story/endings
+import ../story/memories { recollection }
+
+pub view Scene() {
+  live place = game.journey.place
+
+  <section class="scene" aria-live="polite">
+    if game.is_walking {
+      <p class="eyebrow">"Descending"</p>
+      <h2>"…"</h2>
+      <p class="prose">"I go down."</p>
+    } else if game.journey.ending is some(ending) {
+      <p class="eyebrow">"The end"</p>
+      <h2>{ending.title}</h2>
+      <p class="prose">{narration.tell(game.mind, endings.epilogue(ending))}</p>
+      <Explanation/>
+    } else {
+      <p class="eyebrow">"{@place.depth().with_commas()} m below the rim"</p>
+      <h2>{@place.shape()}</h2>
+      <p class="prose">{narration.scene(game.journey)}</p>
+      if @place.memory is some(memory) and game.mind.holds(memory) {
+        <p class="recollection">{say(game.mind, recollection(memory))}</p>
+      }
+      if @place == :door { <Explanation/> }
+    }
+  </section>
+}
+
+view Explanation() {
+  live said = explanation.explain(game.journey)
+
+  <blockquote class="explanation">
+    <p>{@said.greeting}</p>
+    <p class="answer">{@said.answer}</p>
+    <p>"{@said.evidence} {@said.remainder}"</p>
+  </blockquote>
+}
+
+pub view Account() {
+  <section class="account">
+    <h3 class="eyebrow">"What I conclude"</h3>
+    for passage in narration.account(game.journey) { <Sentence passage={passage}/> }
+  </section>
+}
+
+view Sentence(passage: Passage) {
+  if passage.conclusion is some(said) {
+    <p class="conclusion">"{said.because} " <strong>{said.statement}</strong></p>
+  } else {
+    <p class="gap"><span class="sr-only">"Something was here."</span></p>
+  }
+}
