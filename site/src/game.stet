@@ -1,8 +1,7 @@
 // The state of the game. Only the moves are stored, and all the rest follows from them.
 import ./rules/journey as rules { Move }
+import ./scene/motion { walking_time }
 import ./story/memories { Memory }
-
-pub const walking_time = 2400ms
 
 var moves: List<Move> = []
 var picked: Memory? = none

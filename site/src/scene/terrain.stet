@@ -33,3 +33,13 @@ pub fn site(place: Place) -> Point {
   x = F64(place.ledge) * ledge_width + shift(place.lane)
   Point(x, ridge_y(place.lane, x))
 }
+
+// The robot stops short of a landmark, and walks a little in front of the crest.
+const standing_room = Point(-68.0, 7.0)
+
+// The point that's `part` of the way along the trail between two places.
+pub fn trail(from: Place, to: Place, part: F64) -> Point {
+  x = mix(site(from).x, site(to).x, part) + standing_room.x
+  crossing = ease(part, from: 0.12, to: 0.92)
+  Point(x, mix(ridge_y(from.lane, x), ridge_y(to.lane, x), crossing) + standing_room.y)
+}

@@ -1,8 +1,10 @@
 // The canvas, and the loop that paints it.
 import browser
 
+import ../game
 import ../scene/brush { Pen }
 import ../scene/camera { Camera }
+import ../scene/motion { Motion }
 import ../scene/picture
 
 pub view Landscape() {
@@ -11,10 +13,13 @@ pub view Landscape() {
 
 fn animate(canvas: HTMLCanvasElement) {
   pen = canvas.get_context("2d") else return
+  var motion = Motion(game.journey), last_frame = await Window.next_frame()
   loop {
     now = await Window.next_frame()
+    motion.follow(game.journey, (now - last_frame) / 1000.0)
+    last_frame = now
     (width, height) = fit(canvas, pen)
-    picture.draw(pen, Camera(width, height, 0.0), now / 1000.0)
+    picture.draw(pen, Camera(width, height, motion.depth()), game.journey, motion, none)
   }
 }
 

@@ -20,7 +20,7 @@ h2 { margin: 0; font: 400 1.7rem/1.1 var(--serif); letter-spacing: 0 }
 .account { display: grid; gap: 0.45rem; padding: 1.1rem 1.5rem }
 .account p { margin: 0; font: 1rem/1.3 var(--serif); color: #bfc2d4 }
 .conclusion { animation: appear 1.2s }
-.conclusion strong { font-weight: 400; color: var(--belief) }
+.conclusion strong { display: inline-block; font-weight: 400; color: var(--belief) }
 
 /* A gap looks like a row of words that have been rubbed out. */
 .gap {

@@ -1,0 +1,44 @@
+// A move takes effect at once, and the picture catches up. This is how far it has got.
+import ../rules/journey { Journey }
+import ../story/places { Place }
+import ./geometry { Point, ease, mix }
+import ./terrain
+
+pub const walking_time = 2400ms
+
+// `stride` goes from 0 to 1 during the walk between `from` and `to`.
+pub data Motion { from: Place, to: Place, stride: F64 = 1.0, seconds: F64 = 0.0 }
+
+pub fn Motion.new(journey: Journey) -> Motion {
+  Motion { from: journey.behind.last() else journey.place, to: journey.place }
+}
+
+pub fn Motion.follow(edit self, journey: Journey, seconds: F64) {
+  if journey.place != @to {
+    @stride = if journey.behind.last() == @to { 0.0 } else { 1.0 }
+    @from = journey.behind.last() else journey.place
+    @to = journey.place
+  }
+
+  @seconds += seconds
+  @stride = approach(@stride, true, seconds * 1000.0 / F64(walking_time.ms()))
+}
+
+fn approach(amount: F64, is_on: Bool, step: F64) -> F64 {
+  if is_on { min(amount + step, 1.0) } else { max(amount - step, 0.0) }
+}
+
+pub fn Motion.is_walking(self) -> Bool { @stride < 1.0 }
+
+pub fn Motion.depth(self) -> F64 {
+  mix(F64(@from.ledge), F64(@to.ledge), ease(@stride)) / F64(Place.door.ledge)
+}
+
+pub fn Motion.position(self) -> Point { terrain.trail(@from, @to, ease(@stride)) }
+
+// The robot leans with the trail while it's moving, and is upright at either end.
+pub fn Motion.tilt(self) -> F64 {
+  part = ease(@stride)
+  step = terrain.trail(@from, @to, part + 0.05) - terrain.trail(@from, @to, part - 0.05)
+  step.y.atan2(step.x) * 2.8 * part * (1.0 - part)
+}
