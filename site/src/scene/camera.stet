@@ -1,5 +1,5 @@
 // Which part of the world the canvas shows.
-import ./geometry { Point }
+import ./geometry { Point, ease, mix }
 import ./terrain
 
 // This much of the world always fits, which is enough for one ledge and the next.
@@ -14,8 +14,20 @@ pub fn Camera.new(width: F64, height: F64, depth: F64) -> Camera {
   scale = min(width / least_width, height / least_height)
   x = depth * terrain.door_x
   y = min(x, terrain.floor_x - terrain.ledge_width) / terrain.ledge_width * terrain.ledge_drop
-  anchor = Point(width / 2.0 - 240.0 * scale, height - 335.0 * scale)
-  Camera { width, height, origin: anchor - Point(x, y) * scale, scale, depth }
+  anchor = Point(width / 2.0 - 220.0 * scale, height - 335.0 * scale)
+  var camera = Camera { width, height, origin: anchor - Point(x, y) * scale, scale, depth }
+
+  // It closes in on the door during the last walk.
+  doorstep = Point(width / 2.0 - 175.0 * scale, height - 120.0 * scale)
+  camera.turn_to(terrain.site(:door), doorstep, scale * 1.55, ease(depth, from: 8.0 / 9.0))
+  camera
+}
+
+// Moves part of the way toward showing `subject` at `spot` on the canvas, at this scale.
+fn Camera.turn_to(edit self, subject: Point, spot: Point, scale: F64, part: F64) {
+  start = @to_screen(subject)
+  @scale = mix(@scale, scale, part)
+  @origin = start + (spot - start) * part - subject * @scale
 }
 
 pub fn Camera.to_screen(self, point: Point) -> Point { @origin + point * @scale }

@@ -4,20 +4,30 @@ import browser
 import ../rules/journey { Journey }
 import ../story/places { Lane, Place }
 import ./backdrop
+import ./base
 import ./brush { Pen }
 import ./camera { Camera }
 import ./figure
-import ./geometry { Point }
+import ./geometry { Color, Point, mix }
+import ./landmarks
 import ./motion { Motion }
 import ./ridges
 import ./robot
+import ./terrain
 import ./trails
 
 pub fn draw(pen: Pen, camera: Camera, journey: Journey, motion: Motion, pointed: Place?) {
   pen.line_cap = :round
   pen.line_join = :round
   backdrop.draw(pen, camera, motion.seconds)
-  for lane in Lane.all { ridges.draw(pen, camera, lane) }
+  base.draw(pen, camera, 1.0)
+  for lane in Lane.all {
+    ridges.draw(pen, camera, lane)
+    for place in Place.all {
+      if place.lane == lane and place != :door { draw_landmark(pen, camera, place, 1.0) }
+    }
+  }
+
   trails.draw_track(pen, camera, journey, motion)
   if not motion.is_walking() {
     trails.draw_ways(pen, camera, journey, pointed, motion.seconds)
@@ -25,6 +35,25 @@ pub fn draw(pen: Pen, camera: Camera, journey: Journey, motion: Motion, pointed:
 
   draw_robot(pen, camera, journey, motion)
   blend_into_page(pen, camera)
+}
+
+// A landmark that means nothing to the robot has no clarity, and is little more than a silhouette.
+fn draw_landmark(pen: Pen, camera: Camera, place: Place, clarity: F64) {
+  foot = camera.to_screen(terrain.site(place))
+  reach = 180.0 * camera.scale
+  if foot.x < -reach or foot.x > camera.width + reach { return }
+  haze = Color(0x5c3a5e).toward(Color(0x2c4166), camera.depth)
+  figure.at(pen, foot, camera.scale, () => {
+    figure.draw(
+      pen,
+      landmarks.parts(place),
+      haze: haze,
+      tint: mix(0.82, 0.12 + 0.15 * camera.depth, clarity),
+    )
+    if place == :lamp {
+      brush.glow(pen, Point(-6.0, -38.0), 60.0, Color(0xffd98a), 0.5)
+    }
+  })
 }
 
 fn draw_robot(pen: Pen, camera: Camera, journey: Journey, motion: Motion) {

@@ -18,7 +18,7 @@ h2 { margin: 0; font: 400 1.7rem/1.1 var(--serif); letter-spacing: 0 }
 .explanation .answer { font: italic 1.55rem/1.2 var(--serif); color: var(--memory); animation-delay: 0.9s }
 
 .account { display: grid; gap: 0.45rem; padding: 1.1rem 1.5rem }
-.account p { margin: 0; font: 1rem/1.3 var(--serif); color: #bfc2d4 }
+.account p { margin: 0; font: 1rem/1.3 var(--serif); color: #bfc2d4; text-wrap: wrap }
 .conclusion { animation: appear 1.2s }
 .conclusion strong { display: inline-block; font-weight: 400; color: var(--belief) }
 
