@@ -33,6 +33,10 @@ pub fn planet(camera: Camera) -> Point {
   Point(camera.width * 0.74, max(skyline(camera) - 95.0 * camera.far_scale(), 62.0))
 }
 
+pub fn far_wall(camera: Camera) -> Point {
+  Point(camera.width * 0.52, skyline(camera) + 34.0 * camera.far_scale())
+}
+
 fn draw_sky(pen: Pen, camera: Camera) {
   sky = pen.create_linear_gradient(0, 0, 0, skyline(camera))
   sky.add_color_stop(0, Color(0x1d1c45).toward(Color(0x04060f), camera.depth).css())

@@ -23,13 +23,18 @@ const window_rows = [
 
 // Returns where its door is on the canvas, and its scale. Until its real site comes into view, it
 // waits just over the slope, smaller by how far away that is.
-pub fn placement(camera: Camera) -> (Point, F64) {
+fn placement(camera: Camera) -> (Point, F64) {
   site = terrain.site(:door)
   x = min(site.x, camera.world_x(camera.width / 2.0 + 300.0 * camera.far_scale()))
   nearness = 1.0 / (1.0 + (site.x - x) / 200.0)
   size = mix(0.1, 1.0, nearness)
   y = mix(camera.height - 232.0 * camera.far_scale(), camera.to_screen(site).y, nearness.pow(3.0))
   (Point(camera.to_screen(Point(x, 0.0)).x, y), size * camera.scale)
+}
+
+pub fn middle(camera: Camera) -> Point {
+  (foot, scale) = placement(camera)
+  foot + Point(130.0 * scale, 0.0)
 }
 
 pub fn draw(pen: Pen, camera: Camera, clarity: F64) {

@@ -1,13 +1,21 @@
 // A move takes effect at once, and the picture catches up. This is how far it has got.
 import ../rules/journey { Journey }
+import ../rules/labels { Subject }
 import ../story/places { Place }
 import ./geometry { Point, ease, mix }
 import ./terrain
 
 pub const walking_time = 2400ms
+const fading_seconds = 1.8
 
 // `stride` goes from 0 to 1 during the walk between `from` and `to`.
-pub data Motion { from: Place, to: Place, stride: F64 = 1.0, seconds: F64 = 0.0 }
+pub data Motion {
+  from: Place,
+  to: Place,
+  stride: F64 = 1.0,
+  seconds: F64 = 0.0,
+  clarities: Map<Subject, F64> = Map(),
+}
 
 pub fn Motion.new(journey: Journey) -> Motion {
   Motion { from: journey.behind.last() else journey.place, to: journey.place }
@@ -22,7 +30,14 @@ pub fn Motion.follow(edit self, journey: Journey, seconds: F64) {
 
   @seconds += seconds
   @stride = approach(@stride, true, seconds * 1000.0 / F64(walking_time.ms()))
+  for subject in labels.subjects {
+    is_labeled = labels.label(journey, subject) is not none
+    @clarities[subject] = approach(@clarity(subject), is_labeled, seconds / fading_seconds)
+  }
 }
+
+// This is 1 for a thing that has a label, and sinks to 0 once the label is lost.
+pub fn Motion.clarity(self, subject: Subject) -> F64 { @clarities.get(subject) else 0.0 }
 
 fn approach(amount: F64, is_on: Bool, step: F64) -> F64 {
   if is_on { min(amount + step, 1.0) } else { max(amount - step, 0.0) }

@@ -20,11 +20,13 @@ pub fn draw(pen: Pen, camera: Camera, journey: Journey, motion: Motion, pointed:
   pen.line_cap = :round
   pen.line_join = :round
   backdrop.draw(pen, camera, motion.seconds)
-  base.draw(pen, camera, 1.0)
+  base.draw(pen, camera, motion.clarity(:place(:door)))
   for lane in Lane.all {
     ridges.draw(pen, camera, lane)
     for place in Place.all {
-      if place.lane == lane and place != :door { draw_landmark(pen, camera, place, 1.0) }
+      if place.lane == lane and place != :door {
+        draw_landmark(pen, camera, place, motion.clarity(:place(place)))
+      }
     }
   }
 

@@ -1,6 +1,7 @@
 // Whatever the player has to decide next.
 import ../game
 import ../rules/journey { Move }
+import ../rules/labels
 import ../rules/voice { say }
 import ../story/beliefs { Belief }
 import ../story/endings { Ending }
@@ -27,7 +28,7 @@ pub view Decision() {
 view Ways() {
   <h3 class="eyebrow">"Which way down?"</h3>
   for place in game.journey.ways_down() {
-    <Choice move={:go(place)} title={place.shape()} gate={place.gate}/>
+    <Choice move={:go(place)} title={labels.title(game.journey, place)} gate={place.gate}/>
   }
 }
 

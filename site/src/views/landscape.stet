@@ -2,13 +2,39 @@
 import browser
 
 import ../game
+import ../rules/labels
 import ../scene/brush { Pen }
 import ../scene/camera { Camera }
+import ../scene/captions { Caption }
 import ../scene/motion { Motion }
 import ../scene/picture
 
+live labeled = labels.subjects.filter_map(
+  subject => labels.label(game.journey, subject).map(text => Caption { subject, text })
+)
+
+// A screen reader gets the labels that are about the robot's own route, and the scenery's.
+live description = {
+  route = game.journey.route()
+  named = @labeled.filter(caption => if caption.subject is :place(place) {
+    place == :door or route.has(place)
+  } else {
+    true
+  })
+
+  if named.is_empty() {
+    "Nothing in it has a label."
+  } else {
+    "Its labels: {named.map(caption => caption.text).join(", ")}."
+  }
+}
+
 pub view Landscape() {
-  <canvas role="img" aria-label="The crater." on.mount={await animate(element)}></canvas>
+  <canvas
+    role="img"
+    aria-label="A robot in a crater. {@description}"
+    on.mount={await animate(element)}
+  ></canvas>
 }
 
 fn animate(canvas: HTMLCanvasElement) {
@@ -19,7 +45,9 @@ fn animate(canvas: HTMLCanvasElement) {
     motion.follow(game.journey, (now - last_frame) / 1000.0)
     last_frame = now
     (width, height) = fit(canvas, pen)
-    picture.draw(pen, Camera(width, height, motion.depth()), game.journey, motion, none)
+    camera = Camera(width, height, motion.depth())
+    picture.draw(pen, camera, game.journey, motion, none)
+    captions.draw(pen, camera, motion, @labeled)
   }
 }
 

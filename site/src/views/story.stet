@@ -1,6 +1,7 @@
 // The robot's narration: where it is, and what it concludes.
 import ../game
 import ../rules/explanation
+import ../rules/labels
 import ../rules/narration { Passage }
 import ../rules/voice { say }
 import ../story/endings
@@ -21,7 +22,7 @@ pub view Scene() {
       <Explanation/>
     } else {
       <p class="eyebrow">"{@place.depth().with_commas()} m below the rim"</p>
-      <h2>{@place.shape()}</h2>
+      <h2>{labels.title(game.journey, @place)}</h2>
       <p class="prose">{narration.scene(game.journey)}</p>
       if @place.memory is some(memory) and game.mind.holds(memory) {
         <p class="recollection">{say(game.mind, recollection(memory))}</p>

@@ -1,0 +1,68 @@
+// Draws the labels. One that's lost turns to dust at once, so a forgotten name is never shown.
+import browser
+
+import ../rules/labels { Subject }
+import ./backdrop
+import ./base
+import ./brush { Pen }
+import ./camera { Camera }
+import ./geometry { Point, ease, scatter }
+import ./motion { Motion }
+import ./terrain
+
+pub data Caption { subject: Subject, text: Text }
+
+pub fn draw(pen: Pen, camera: Camera, motion: Motion, captions: [Caption]) {
+  pen.save()
+  pen.text_align = :center
+  pen.text_baseline = :middle
+  size = (15.0 * camera.far_scale()).clamp(11.5, 19.0)
+  pen.font = "italic {size.round()}px 'Iowan Old Style', 'Palatino Linotype', Georgia, 'Liberation Serif', serif"
+  for subject in labels.subjects {
+    spot = position(camera, motion, subject, size)
+    if not (0.0 < spot.x < camera.width) { continue }
+    if captions.first_where(caption => caption.subject == subject) is some(caption) {
+      pen.global_alpha = motion.clarity(subject)
+      draw_text(pen, camera, caption, spot, size)
+    } else if motion.clarity(subject) > 0.0 {
+      pen.global_alpha = motion.clarity(subject)
+      draw_dust(pen, spot, 1.0 - motion.clarity(subject))
+    }
+  }
+
+  pen.restore()
+}
+
+fn position(camera: Camera, motion: Motion, subject: Subject, size: F64) -> Point {
+  line = Point(0.0, size * 1.6)
+  match subject {
+    :robot => camera.to_screen(motion.position() - Point(0.0, 68.0)) - line * 0.5
+    :sun => backdrop.sun(camera) - Point(0.0, 20.0 * camera.far_scale()) - line * 0.6
+    :planet => backdrop.planet(camera) + Point(0.0, 34.0 * camera.far_scale()) + line * 0.5
+    :crater => backdrop.far_wall(camera)
+    :place(:door) => base.middle(camera) + line * 0.8
+    :friend => base.middle(camera) + line * 1.8
+    :place(place) => camera.to_screen(terrain.site(place) + Point(6.0, 8.0)) + line * 0.5
+  }
+}
+
+fn draw_text(pen: Pen, camera: Camera, caption: Caption, spot: Point, size: F64) {
+  half_width = pen.measure_text(caption.text).width / 2.0 + size * 0.5
+  x = max(min(spot.x, camera.width - half_width - 4.0), half_width + 4.0)
+  pen.fill_style = "rgb(10 13 26 / 0.55)"
+  pen.begin_path()
+  pen.round_rect(x - half_width, spot.y - size * 0.7, half_width * 2.0, size * 1.4, 4.0)
+  pen.fill()
+  pen.fill_style = "#fbeeda"
+  pen.fill_text(caption.text, x, spot.y + 0.5)
+}
+
+fn draw_dust(pen: Pen, spot: Point, age: F64) {
+  pen.fill_style = "#ffb9a0"
+  for mote in 0..46 {
+    start = Point(scatter(mote, 1) * 76.0 - 38.0, scatter(mote, 2) * 12.0 - 6.0)
+    drift = Point(scatter(mote, 3) * 50.0 - 10.0, scatter(mote, 4) * -60.0)
+    at = spot + start + drift * ease(age)
+    pen.fill_rect(at.x, at.y, 1.8, 1.8)
+  }
+}

@@ -1,0 +1,52 @@
+import test_tabs { BrowserTab, TestColor, css, wait }
+
+import ../player { erase, open_game, walk_and_keep }
+
+with test_tabs
+
+// Finds a point on the canvas, given in the world's units from the far crest of the robot's ledge.
+fn on_canvas(tab: BrowserTab, x: F64, y: F64) -> (F64, F64) {
+  box = tab.bounding_box(css("canvas"))
+  scale = min(box.width / 760.0, box.height / 530.0)
+  (box.width / 2.0 + (x - 220.0) * scale, box.height + (y - 335.0) * scale)
+}
+
+fn color(tab: BrowserTab, x: F64, y: F64) -> TestColor {
+  spot = on_canvas(tab, x, y)
+  tab.color_at(css("canvas"), spot.0, spot.1)
+}
+
+fn has_lettering(tab: BrowserTab, x: F64, y: F64) -> Bool {
+  List.filled_by(16, step => color(tab, x + F64(step), y)).any(pixel => pixel.g > 150)
+}
+
+test "without the map, the mast loses its label and its color" {
+  tab = open_game()
+  wait(3s)
+  expect has_lettering(tab, 385.0, 126.0) and color(tab, 379.0, 104.0).g > 180
+  erase(tab, "The map")
+  wait(3s)
+  expect not has_lettering(tab, 385.0, 126.0) and color(tab, 379.0, 104.0).g < 100
+  expect tab.texts(css(".choice")) == ["A thin, leaning thing", "A pile with a speck of red"]
+}
+
+test "a screen reader is told the labels that are left" {
+  tab = open_game()
+  walk_and_keep(tab, 2)
+  expect tab.name_of(css("canvas"))
+    == "A robot in a crater. Its labels: Tuppence, Sunrise, "
+      + "Orison crater, Ilse is here, Where I fell, Survey cairn, Halcyon."
+  for title in ["My name", "The map", "Her name", "Sunrise"] { erase(tab, title) }
+  expect tab.name_of(css("canvas")) == "A robot in a crater. Its labels: Where I fell."
+  erase(tab, "The fall")
+  expect tab.name_of(css("canvas")) == "A robot in a crater. Nothing in it has a label."
+}
+
+test "the robot's sixth lamp goes out when it's down to five memories" {
+  tab = open_game()
+  wait(1s)
+  expect color(tab, -66.6, -15.2).r > 180
+  erase(tab, "Sunrise")
+  wait(1s)
+  expect color(tab, -66.6, -15.2).r < 110 and color(tab, -71.0, -15.2).r > 180
+}
