@@ -2,6 +2,7 @@ import ./views/decision { Decision }
 import ./views/landscape { Landscape }
 import ./views/slots { Slots }
 import ./views/story { Account, Scene }
+import ./views/web { Web }
 
 view Page() {
   <main class="dark">
@@ -9,7 +10,7 @@ view Page() {
       <Landscape/>
       <header><h1>"Room for Eight Memories"</h1></header>
     </div>
-    <section class="mind" aria-label="My memories"><Slots/></section>
+    <section class="mind" aria-label="My mind"><Web/><Slots/></section>
     <div class="story">
       <div class="narration"><Scene/><Account/></div>
       <Decision/>

@@ -8,7 +8,11 @@ import ../story/memories { Memory }
 pub view Slots() {
   live held = game.mind.memories
 
-  <ul class="slots" class.choosing={game.offer is not none and game.mind.is_full()}>
+  <ul
+    class="slots"
+    aria-label="My memories"
+    class.choosing={game.offer is not none and game.mind.is_full()}
+  >
     for memory in @held { <li><Slot memory={memory}/></li> }
     for slot in @held.size..capacity { <li class="vacant">"Empty"</li> }
     if game.offer is some(memory) {

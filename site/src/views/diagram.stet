@@ -1,0 +1,90 @@
+// Lays out the beliefs above the memories that hold them up. Both axes run from 0 to 100.
+import ../rules/mind { Mind }
+import ../story/beliefs { Belief, Reason }
+import ../story/memories { Memory }
+
+const rows = 3
+const per_row = 5
+const node_width = 20.0
+
+pub data Node { key belief: Belief, row: Int, x: F64 }
+
+pub fn Node.y(self) -> F64 { 64.0 - 26.0 * F64(@row) }
+
+pub type Support = memory(Memory) | belief(Belief)
+
+// A spare thread is part of a second complete set, which would take over if the first were broken.
+pub data Thread { support: Support, x: F64, y: F64, to: Node, is_spare: Bool }
+
+pub fn nodes(mind: Mind) -> List<Node> {
+  var wishes = List<Node>(), placed = List<Node>()
+  for reason in mind.argument { wishes.push(above_support(mind, reason, wishes)) }
+  for row in 0..rows { placed += spread(wishes.filter(node => node.row == row)) }
+  placed
+}
+
+fn above_support(mind: Mind, reason: Reason, earlier: [Node]) -> Node {
+  below = earlier.filter(node => reason.beliefs.has(node.belief))
+  var row = min(below.map(node => node.row + 1).max() else 0, rows - 1)
+  while earlier.count(node => node.row == row) >= per_row { row = (row + 1) % rows }
+  xs = reason.memories.map(memory => slot_x(mind, memory)) + below.map(node => node.x)
+  Node { belief: reason.belief, row, x: xs.sum() / F64(xs.size) }
+}
+
+expect Belief.all.size <= rows * per_row
+
+// Pushes the nodes of a row apart, first away from the left edge and then away from the right.
+fn spread(take row: List<Node>) -> List<Node> {
+  row.sort_with((a, b) => a.x < b.x)
+  var limit = node_width / 2.0
+  for edit node in row {
+    node.x = max(node.x, limit)
+    limit = node.x + node_width
+  }
+
+  limit = 100.0 - node_width / 2.0
+  for index in reverse 0..row.size {
+    row[index].x = min(row[index].x, limit)
+    limit = row[index].x - node_width
+  }
+
+  row
+}
+
+// There are nine columns, since the last is for the experience that's on offer.
+fn slot_x(mind: Mind, memory: Memory) -> F64 {
+  slot = mind.memories.find(memory) else panic("a complete reason has only held memories")
+  (F64(slot) + 0.5) * 100.0 / 9.0
+}
+
+pub fn threads(mind: Mind, placed: [Node]) -> List<Thread> {
+  var found = List<Thread>()
+  complete = mind.complete_reasons()
+  for to in placed {
+    used = mind.argument.first_where(step => step.belief == to.belief) else continue
+    for memory in mind.memories {
+      if complete.any(reason => reason.belief == to.belief and reason.memories.has(memory)) {
+        is_spare = not used.memories.has(memory)
+        found.push(Thread {
+          support: :memory(memory),
+          x: slot_x(mind, memory),
+          y: 100.0,
+          to,
+          is_spare,
+        })
+      }
+    }
+
+    for from in placed.filter(node => used.beliefs.has(node.belief)) {
+      found.push(Thread {
+        support: :belief(from.belief),
+        x: from.x,
+        y: from.y(),
+        to,
+        is_spare: false,
+      })
+    }
+  }
+
+  found
+}

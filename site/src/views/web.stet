@@ -1,0 +1,32 @@
+// The beliefs that stand, each with threads down to whatever holds it up.
+import ../game
+import ./diagram { Thread }
+
+pub view Web() {
+  live nodes = diagram.nodes(game.mind)
+
+  <div class="web">
+    <svg viewBox="0 0 100 100" preserveAspectRatio="none" aria-hidden="true">
+      for thread in diagram.threads(game.mind, @nodes) key (thread.support, thread.to.belief) {
+        <Strand thread={thread}/>
+      }
+    </svg>
+    <ul aria-label="My beliefs">
+      for node in @nodes {
+        <li class="belief" style.left="{node.x}%" style.top="{node.y()}%">{node.belief.title}</li>
+      }
+    </ul>
+    if @nodes.is_empty() { <p>"Nothing that I have adds up to anything."</p> }
+  </div>
+}
+
+view Strand(thread: Thread) {
+  live end = thread.to.y() + 7.0
+  live middle = (thread.y + @end) / 2.0
+
+  <path
+    class.spare={thread.is_spare}
+    class.derived={thread.support is :belief(_)}
+    d="M {thread.x} {thread.y} C {thread.x} {@middle} {thread.to.x} {@middle} {thread.to.x} {@end}"
+  />
+}
