@@ -10,7 +10,7 @@ import ./geometry { Point, ease, scatter }
 import ./motion { Motion }
 import ./terrain
 
-pub data Caption { subject: Subject, text: Text }
+pub data Caption { subject: Subject, text: Text, is_doomed: Bool }
 
 pub fn draw(pen: Pen, camera: Camera, motion: Motion, captions: [Caption]) {
   pen.save()
@@ -53,7 +53,7 @@ fn draw_text(pen: Pen, camera: Camera, caption: Caption, spot: Point, size: F64)
   pen.begin_path()
   pen.round_rect(x - half_width, spot.y - size * 0.7, half_width * 2.0, size * 1.4, 4.0)
   pen.fill()
-  pen.fill_style = "#fbeeda"
+  pen.fill_style = if caption.is_doomed { "#ff8a78" } else { "#fbeeda" }
   pen.fill_text(caption.text, x, spot.y + 0.5)
 }
 

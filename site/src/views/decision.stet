@@ -6,6 +6,7 @@ import ../rules/voice { say }
 import ../story/beliefs { Belief }
 import ../story/endings { Ending }
 import ../story/memories { Memory, recollection }
+import ./consequences { Consequences, Prospects }
 
 pub view Decision() {
   <section id="decision" class="decision" aria-label="Your decision" tabindex="-1">
@@ -62,6 +63,7 @@ view Choice(move: Move, title: Str, gate: Belief?) {
 
 view Offer(memory: Memory) {
   <h3 class="eyebrow">"Something new: " <b>{memory.title}</b></h3>
+  <Prospects memory={memory}/>
   if game.mind.is_full() {
     <p class="ask">"All eight slots are full. To keep this, choose a memory to erase."</p>
   }
@@ -76,6 +78,7 @@ view Offer(memory: Memory) {
 view OpenMemory(memory: Memory) {
   <h3 class="eyebrow">"Memory: " <b>{memory.title}</b></h3>
   <p class="recollection">{say(game.mind, recollection(memory))}</p>
+  if game.journey.allows(:erase(memory)) { <Consequences memory={memory}/> }
   <footer>
     if game.journey.allows(:erase(memory)) {
       <button class="erase" on.click={game.play(:erase(memory))}>

@@ -10,7 +10,8 @@ import ../scene/motion { Motion }
 import ../scene/picture
 
 live labeled = labels.subjects.filter_map(
-  subject => labels.label(game.journey, subject).map(text => Caption { subject, text })
+  subject => labels.label(game.journey, subject)
+    .map(text => Caption { subject, text, is_doomed: game.forecast.lost_labels.has(subject) })
 )
 
 // A screen reader gets the labels that are about the robot's own route, and the scenery's.

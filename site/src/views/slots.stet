@@ -24,7 +24,13 @@ pub view Slots() {
 }
 
 view Slot(memory: Memory) {
-  <button class="plain slot" aria-pressed={game.selected == memory} on.click={game.toggle(memory)}>
+  <button
+    class="plain slot"
+    aria-pressed={game.selected == memory}
+    on.click={game.toggle(memory)}
+    on.pointerenter={game.hover(memory)}
+    on.pointerleave={game.hover(none)}
+  >
     <Icon name={icon(memory)}/>
     {memory.title}
   </button>

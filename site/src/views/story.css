@@ -21,6 +21,7 @@ h2 { margin: 0; font: 400 1.7rem/1.1 var(--serif); letter-spacing: 0 }
 .account p { margin: 0; font: 1rem/1.3 var(--serif); color: #bfc2d4; text-wrap: wrap }
 .conclusion { animation: appear 1.2s }
 .conclusion strong { display: inline-block; font-weight: 400; color: var(--belief) }
+.account .doomed, .doomed strong { color: var(--loss); text-decoration: line-through #ff8a7866 }
 
 /* A gap looks like a row of words that have been rubbed out. */
 .gap {

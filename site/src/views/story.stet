@@ -51,7 +51,9 @@ pub view Account() {
 
 view Sentence(passage: Passage) {
   if passage.conclusion is some(said) {
-    <p class="conclusion">"{said.because} " <strong>{said.statement}</strong></p>
+    <p class="conclusion" class.doomed={game.forecast.lost.has(passage.belief)}>
+      "{said.because} " <strong>{said.statement}</strong>
+    </p>
   } else {
     <p class="gap"><span class="sr-only">"Something was here."</span></p>
   }

@@ -29,3 +29,6 @@ path {
   transition: left 0.5s, top 0.5s, color 0.2s, border-color 0.2s, background-color 0.2s;
   animation: appear 1.2s;
 }
+
+path.doomed { stroke: var(--loss); stroke-opacity: 1 }
+.belief.doomed { border: 1px dashed var(--loss); background: #2e1a24; color: var(--loss) }

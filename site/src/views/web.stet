@@ -13,7 +13,14 @@ pub view Web() {
     </svg>
     <ul aria-label="My beliefs">
       for node in @nodes {
-        <li class="belief" style.left="{node.x}%" style.top="{node.y()}%">{node.belief.title}</li>
+        <li
+          class="belief"
+          class.doomed={game.forecast.lost.has(node.belief)}
+          style.left="{node.x}%"
+          style.top="{node.y()}%"
+        >
+          {node.belief.title}
+        </li>
       }
     </ul>
     if @nodes.is_empty() { <p>"Nothing that I have adds up to anything."</p> }
@@ -25,6 +32,7 @@ view Strand(thread: Thread) {
   live middle = (thread.y + @end) / 2.0
 
   <path
+    class.doomed={game.forecast.lost.has(thread.to.belief)}
     class.spare={thread.is_spare}
     class.derived={thread.support is :belief(_)}
     d="M {thread.x} {thread.y} C {thread.x} {@middle} {thread.to.x} {@middle} {thread.to.x} {@end}"

@@ -1,0 +1,34 @@
+import ./journey { replay }
+
+const hopeful: [Move; _] = [:go(:cairn), :keep, :go(:pod), :keep, :go(:overlook), :erase(:fall)]
+
+test "a forecast follows a loss through the beliefs that rest on it" {
+  expect of(replay(hopeful), :erase(:glove)) == Forecast {
+    lost: [:friend, :alive, :waiting],
+    has_circle: true,
+    lost_names: [:friend],
+    lost_labels: [
+      :friend, :place(:cairn), :place(:bench), :place(:tent), :place(:rover), :place(:vent),
+    ],
+    closed_ways: [:tent],
+  }
+}
+
+test "a plain chain of losses isn't called a circle" {
+  forecast = of(replay(hopeful), :erase(:own_name))
+  expect forecast.lost == [:somebody, :waiting] and not forecast.has_circle
+}
+
+test "an offer can take over from the memory that it replaces" {
+  expect of(replay([:go(:cairn), :keep, :go(:bench)]), :erase(:voice)).lost == [:somebody]
+}
+
+test "a full mind is still told what an offer could bring" {
+  expect prospects(replay(hopeful[..5])) == [:alive, :waiting]
+  expect prospects(replay([:go(:mast)])) == []
+}
+
+test "the map fits something below until the robot has passed the sign" {
+  expect fits_below(replay(hopeful), :map)
+  expect not fits_below(replay(hopeful[..] + [:go(:tent)]), :map)
+}

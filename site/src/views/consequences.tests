@@ -1,0 +1,46 @@
+import test_tabs { css, wait }
+
+import ../player { open_game, walk, walk_and_keep, walk_and_trade }
+
+with test_tabs
+
+test "pointing at a memory marks what rests on it, and erases nothing" {
+  tab = open_game()
+  tab.hover("The map")
+  expect tab.texts(css(".belief.doomed")) == ["I know the way", "I was sent"]
+  expect tab.texts(css(".doomed strong")) == ["I know the way.", "I was sent."]
+  tab.hover(css("h2"))
+  expect tab.count(css(".doomed")) == 0 and tab.count(css(".belief")) == 3
+}
+
+test "what the page says of a trade is what then happens" {
+  tab = open_game()
+  walk_and_keep(tab, 2)
+  walk_and_keep(tab, 1)
+  walk(tab, 1)
+  expect tab.is_visible("With it, I could believe “She is alive”, “She waits for me”.")
+  tab.click("The map")
+  expect tab.texts(css(".consequences li")) == [
+    "I would stop believing “I know the way”, “I was sent”.",
+    "I could no longer say “Orison” or “Halcyon”.",
+    "The way to “Corvane uplink” would close.",
+    "I would come to believe “She is alive”, “She waits for me”.",
+  ]
+  tab.click(css(".erase"))
+  expect tab.texts(css(".belief"))
+    == ["I am somebody", "I have a friend", "She is alive", "She waits for me"]
+  expect tab.texts(css(".choice:disabled span")) == ["A bowl, tipped up"]
+}
+
+test "a circle is pointed out, and falls" {
+  tab = open_game()
+  walk_and_keep(tab, 2)
+  walk_and_keep(tab, 1)
+  walk_and_trade(tab, 1, "The fall")
+  tab.click("One window")
+  expect tab.has_text(css(".consequences"), "a circle holds nothing up")
+  tab.click("Erase it")
+  wait(4s)
+  expect tab.texts(css(".conclusion strong"))
+    == ["I know the way.", "I was sent.", "I am somebody.", "I have a friend below."]
+}
