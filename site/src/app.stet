@@ -1,7 +1,8 @@
+import ./views/account { Account }
 import ./views/decision { Decision }
 import ./views/landscape { Landscape }
 import ./views/slots { Slots }
-import ./views/story { Account, Scene }
+import ./views/story { Scene }
 import ./views/web { Web }
 
 view Page() {

@@ -16,23 +16,3 @@ h2 { margin: 0; font: 400 1.7rem/1.1 var(--serif); letter-spacing: 0 }
 .explanation p { margin: 0; animation: appear 1s 0.3s backwards }
 .explanation p:last-child { animation-delay: 1.6s }
 .explanation .answer { font: italic 1.55rem/1.2 var(--serif); color: var(--memory); animation-delay: 0.9s }
-
-.account { display: grid; gap: 0.45rem; padding: 1.1rem 1.5rem }
-.account p { margin: 0; font: 1rem/1.3 var(--serif); color: #bfc2d4; text-wrap: wrap }
-.conclusion { animation: appear 1.2s }
-.conclusion strong { display: inline-block; font-weight: 400; color: var(--belief) }
-.account .doomed, .doomed strong { color: var(--loss); text-decoration: line-through #ff8a7866 }
-
-/* A gap looks like a row of words that have been rubbed out. */
-.gap {
-  height: 0.4rem;
-  width: 82%;
-  background: repeating-linear-gradient(90deg,
-    var(--rule) 0 1.4rem, transparent 0 1.75rem, var(--rule) 0 4.6rem, transparent 0 4.95rem,
-    var(--rule) 0 5.7rem, transparent 0 6.05rem, var(--rule) 0 8.1rem, transparent 0 8.45rem);
-  opacity: 0.7;
-  animation: appear 1s;
-}
-
-.gap:nth-child(2n) { width: 64%; background-position: -2.5rem }
-.gap:nth-child(3n) { width: 93%; background-position: -5rem }

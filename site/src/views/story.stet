@@ -1,8 +1,8 @@
-// The robot's narration: where it is, and what it concludes.
+// The robot's narration: where it is, and in the end why it came.
 import ../game
 import ../rules/explanation
 import ../rules/labels
-import ../rules/narration { Passage }
+import ../rules/narration
 import ../rules/voice { say }
 import ../story/endings
 import ../story/memories { recollection }
@@ -40,21 +40,4 @@ view Explanation() {
     <p class="answer">{@said.answer}</p>
     <p>"{@said.evidence} {@said.remainder}"</p>
   </blockquote>
-}
-
-pub view Account() {
-  <section class="account">
-    <h3 class="eyebrow">"What I conclude"</h3>
-    for passage in narration.account(game.journey) { <Sentence passage={passage}/> }
-  </section>
-}
-
-view Sentence(passage: Passage) {
-  if passage.conclusion is some(said) {
-    <p class="conclusion" class.doomed={game.forecast.lost.has(passage.belief)}>
-      "{said.because} " <strong>{said.statement}</strong>
-    </p>
-  } else {
-    <p class="gap"><span class="sr-only">"Something was here."</span></p>
-  }
 }
