@@ -40,8 +40,8 @@ fn position(camera: Camera, motion: Motion, subject: Subject, size: F64) -> Poin
     :sun => backdrop.sun(camera) - Point(0.0, 20.0 * camera.far_scale()) - line * 0.6
     :planet => backdrop.planet(camera) + Point(0.0, 34.0 * camera.far_scale()) + line * 0.5
     :crater => backdrop.far_wall(camera)
-    :place(:door) => base.middle(camera) + line * 0.8
-    :friend => base.middle(camera) + line * 1.8
+    :place(:door) => base.top(camera) - line * 0.5
+    :friend => base.top(camera) - line * 1.5
     :place(place) => camera.to_screen(terrain.site(place) + Point(6.0, 8.0)) + line * 0.5
   }
 }

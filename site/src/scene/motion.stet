@@ -2,11 +2,13 @@
 import ../rules/journey { Journey }
 import ../rules/labels { Subject }
 import ../story/places { Place }
+import ./finale { Finale }
 import ./geometry { Point, ease, mix }
 import ./terrain
 
 pub const walking_time = 2400ms
 const fading_seconds = 1.8
+const finale_seconds = 4.0
 
 // `stride` goes from 0 to 1 during the walk between `from` and `to`.
 pub data Motion {
@@ -14,6 +16,8 @@ pub data Motion {
   to: Place,
   stride: F64 = 1.0,
   seconds: F64 = 0.0,
+  finale: Finale = Finale {},
+  since_ending: F64 = 0.0,
   clarities: Map<Subject, F64> = Map(),
 }
 
@@ -30,6 +34,8 @@ pub fn Motion.follow(edit self, journey: Journey, seconds: F64) {
 
   @seconds += seconds
   @stride = approach(@stride, true, seconds * 1000.0 / F64(walking_time.ms()))
+  @since_ending = if journey.ending is none { 0.0 } else { @since_ending + seconds }
+  @finale = finale.of(journey.ending) * ease(@since_ending, to: finale_seconds)
   for subject in labels.subjects {
     is_labeled = labels.label(journey, subject) is not none
     @clarities[subject] = approach(@clarity(subject), is_labeled, seconds / fading_seconds)

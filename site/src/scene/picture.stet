@@ -15,12 +15,13 @@ import ./ridges
 import ./robot
 import ./terrain
 import ./trails
+import ./weather
 
 pub fn draw(pen: Pen, camera: Camera, journey: Journey, motion: Motion, pointed: Place?) {
   pen.line_cap = :round
   pen.line_join = :round
   backdrop.draw(pen, camera, motion.seconds)
-  base.draw(pen, camera, motion.clarity(:place(:door)))
+  base.draw(pen, camera, motion.clarity(:place(:door)), motion.finale)
   for lane in Lane.all {
     ridges.draw(pen, camera, lane)
     for place in Place.all {
@@ -36,6 +37,7 @@ pub fn draw(pen: Pen, camera: Camera, journey: Journey, motion: Motion, pointed:
   }
 
   draw_robot(pen, camera, journey, motion)
+  weather.draw(pen, camera, motion.seconds, motion.finale.snowfall)
   blend_into_page(pen, camera)
 }
 
@@ -59,11 +61,12 @@ fn draw_landmark(pen: Pen, camera: Camera, place: Place, clarity: F64) {
 }
 
 fn draw_robot(pen: Pen, camera: Camera, journey: Journey, motion: Motion) {
+  has_cell = journey.mind.holds(:cell) and journey.ending != :warmth
   figure.at(
     pen,
     camera.to_screen(motion.position()),
     camera.scale,
-    () => robot.draw(pen, motion, journey.mind.memories.size, journey.mind.holds(:cell), 1.0),
+    () => robot.draw(pen, motion, journey.mind.memories.size, has_cell),
   )
 }
 

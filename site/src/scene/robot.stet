@@ -32,8 +32,9 @@ const spare_cell: [Part; _] = [
   (:lamp, "M-18 -30L-22 -23H-19L-20 -17L-16 -25H-19Z"),
 ]
 
-// `power` is 1 while the robot is running, and 0 once it has gone dark.
-pub fn draw(pen: Pen, motion: Motion, memories: Int, has_cell: Bool, power: F64) {
+pub fn draw(pen: Pen, motion: Motion, memories: Int, has_cell: Bool) {
+  power = 1.0 - motion.finale.drain
+  if motion.finale.gaze > 0.0 { pen.scale(-1, 1) }
   pen.rotate(motion.tilt())
   if has_cell { figure.draw(pen, spare_cell) }
   figure.draw(pen, body, haze: Color(0x1b3050), tint: (1.0 - power) * 0.45)
@@ -62,7 +63,12 @@ fn draw_wheels(pen: Pen, turn: F64) {
 fn draw_head(pen: Pen, motion: Motion, power: F64) {
   rattle = if motion.is_walking() { (motion.seconds * 24.0).sin() * 0.7 } else { 0.0 }
   pen.translate(0, rattle - 37.0)
-  pen.rotate(0.1 + 0.09 * (motion.seconds * 0.7).sin() * power + 0.35 * (1.0 - power))
+  pen.rotate(
+    0.1
+      + 0.09 * (motion.seconds * 0.7).sin() * power
+      + 0.35 * motion.finale.drain
+      - 0.85 * motion.finale.gaze
+  )
   figure.draw(pen, head, haze: Color(0x1b3050), tint: (1.0 - power) * 0.45)
 
   eye = Point(7.0, -8.0)

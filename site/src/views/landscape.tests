@@ -1,6 +1,6 @@
 import test_tabs { BrowserTab, TestColor, css, wait }
 
-import ../player { erase, open_game, walk_and_keep }
+import ../player { carry_the_cell_down, erase, open_game, walk_and_keep, way }
 
 with test_tabs
 
@@ -49,4 +49,16 @@ test "the robot's sixth lamp goes out when it's down to five memories" {
   erase(tab, "Sunrise")
   wait(1s)
   expect color(tab, -66.6, -15.2).r < 110 and color(tab, -71.0, -15.2).r > 180
+}
+
+test "the spare cell lights the base, as far as its last window" {
+  set_time_limit(120s)
+  tab = open_game()
+  carry_the_cell_down(tab)
+  (x, y) = (45.0 + 301.5 * 1.55, 215.0 - 29.5 * 1.55)
+  wait(1s)
+  expect color(tab, x, y).r < 60
+  tab.click(way(1))
+  wait(5s)
+  expect color(tab, x, y).r > 240
 }
