@@ -29,7 +29,8 @@ main {
 }
 
 .stage { grid-area: stage; position: relative }
-.stage canvas { position: absolute; width: 100%; height: 100% }
+.landscape, canvas { position: absolute; width: 100%; height: 100% }
+.can-go { cursor: pointer }
 
 .stage header {
   position: absolute;

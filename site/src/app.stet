@@ -3,13 +3,14 @@ import ./views/decision { Decision }
 import ./views/landscape { Landscape }
 import ./views/slots { Slots }
 import ./views/story { Scene }
+import ./views/toolbar { Toolbar }
 import ./views/web { Web }
 
 view Page() {
   <main class="dark">
     <div class="stage">
       <Landscape/>
-      <header><h1>"Room for Eight Memories"</h1></header>
+      <header><h1>"Room for Eight Memories"</h1><Toolbar/></header>
     </div>
     <section class="mind" aria-label="My mind"><Web/><Slots/></section>
     <div class="story">

@@ -1,6 +1,7 @@
 // Which part of the world the canvas shows.
 import ./geometry { Point, ease, mix }
 import ./terrain
+import ../story/places { Place }
 
 // This much of the world always fits, which is enough for one ledge and the next.
 const least_width = 760.0
@@ -10,7 +11,8 @@ const least_height = 530.0
 // unit. `depth` goes from 0 at the rim to 1 at the door.
 pub data Camera { width: F64, height: F64, origin: Point, scale: F64, depth: F64 }
 
-pub fn Camera.new(width: F64, height: F64, depth: F64) -> Camera {
+// With an `overview` of 1, it has pulled back to show the whole descent.
+pub fn Camera.new(width: F64, height: F64, depth: F64, overview: F64) -> Camera {
   scale = min(width / least_width, height / least_height)
   x = depth * terrain.door_x
   y = min(x, terrain.floor_x - terrain.ledge_width) / terrain.ledge_width * terrain.ledge_drop
@@ -20,6 +22,10 @@ pub fn Camera.new(width: F64, height: F64, depth: F64) -> Camera {
   // It closes in on the door during the last walk.
   doorstep = Point(width / 2.0 - 175.0 * scale, height - 120.0 * scale)
   camera.turn_to(terrain.site(:door), doorstep, scale * 1.55, ease(depth, from: 8.0 / 9.0))
+
+  halfway = Point(terrain.door_x / 2.0 + 80.0, 4.0 * terrain.ledge_drop)
+  middle = Point(width / 2.0, height - 250.0 * scale)
+  camera.turn_to(halfway, middle, scale * 0.175, ease(overview))
   camera
 }
 
@@ -36,3 +42,14 @@ pub fn Camera.world_x(self, screen_x: F64) -> F64 { (screen_x - @origin.x) / @sc
 
 // The size of things that are too far off to change with the camera, in pixels to a unit.
 pub fn Camera.far_scale(self) -> F64 { min(@width / least_width, @height / least_height) }
+
+// In the overview, figures are drawn larger than life, or they'd be specks.
+pub fn Camera.figure_scale(self) -> F64 { max(@scale, 0.32 * @far_scale()) }
+
+// Which of these places is drawn at this spot on the canvas, counting its label.
+pub fn Camera.place_at(self, spot: Point, choices: [Place]) -> Place? {
+  choices.first_where(place => {
+    offset = (spot - @to_screen(terrain.site(place))) / @scale
+    offset.x.abs() < 58.0 and (if place.lane == :far { -105.0 } else { -62.0 }) < offset.y < 34.0
+  })
+}

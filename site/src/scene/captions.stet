@@ -2,6 +2,7 @@
 import browser
 
 import ../rules/labels { Subject }
+import ../story/places { Place }
 import ./backdrop
 import ./base
 import ./brush { Pen }
@@ -12,7 +13,7 @@ import ./terrain
 
 pub data Caption { subject: Subject, text: Text, is_doomed: Bool }
 
-pub fn draw(pen: Pen, camera: Camera, motion: Motion, captions: [Caption]) {
+pub fn draw(pen: Pen, camera: Camera, motion: Motion, captions: [Caption], route: [Place]) {
   pen.save()
   pen.text_align = :center
   pen.text_baseline = :middle
@@ -21,11 +22,15 @@ pub fn draw(pen: Pen, camera: Camera, motion: Motion, captions: [Caption]) {
   for subject in labels.subjects {
     spot = position(camera, motion, subject, size)
     if not (0.0 < spot.x < camera.width) { continue }
+    if subject is :place(place) and is_pinned(place, motion) {
+      if not route.has(place) { continue }
+      draw_pin(pen, camera.to_screen(terrain.site(place)), spot - Point(0.0, size * 0.7))
+    }
+
+    pen.global_alpha = motion.clarity(subject)
     if captions.first_where(caption => caption.subject == subject) is some(caption) {
-      pen.global_alpha = motion.clarity(subject)
       draw_text(pen, camera, caption, spot, size)
     } else if motion.clarity(subject) > 0.0 {
-      pen.global_alpha = motion.clarity(subject)
       draw_dust(pen, spot, 1.0 - motion.clarity(subject))
     }
   }
@@ -33,15 +38,30 @@ pub fn draw(pen: Pen, camera: Camera, motion: Motion, captions: [Caption]) {
   pen.restore()
 }
 
+// In the overview, only the places on the robot's route are labeled. Each hangs from a pin, which
+// stays when the label has gone.
+fn is_pinned(place: Place, motion: Motion) -> Bool { motion.overview > 0.6 and place != :door }
+
+fn draw_pin(pen: Pen, from: Point, to: Point) {
+  pen.global_alpha = 0.5
+  brush.stroke_line(pen, [from, to], 1.0, "#fbeeda")
+  brush.disc(pen, to, 2.0, "#fbeeda")
+}
+
 fn position(camera: Camera, motion: Motion, subject: Subject, size: F64) -> Point {
   line = Point(0.0, size * 1.6)
   match subject {
-    :robot => camera.to_screen(motion.position() - Point(0.0, 68.0)) - line * 0.5
+    :robot => camera.to_screen(motion.position()) - Point(0.0, 68.0 * camera.figure_scale()) - line * 0.5
     :sun => backdrop.sun(camera) - Point(0.0, 20.0 * camera.far_scale()) - line * 0.6
     :planet => backdrop.planet(camera) + Point(0.0, 34.0 * camera.far_scale()) + line * 0.5
     :crater => backdrop.far_wall(camera)
-    :place(:door) => base.top(camera) - line * 0.5
-    :friend => base.top(camera) - line * 1.5
+    :place(:door) => base.top(camera) - line * (0.5 + motion.overview)
+    :friend => base.top(camera) - line * (1.5 + motion.overview)
+    :place(place) if is_pinned(place, motion) => {
+      // Each label is a line lower than the last, so that they can't overlap on any screen.
+      top = camera.to_screen(Point(terrain.site(place).x, 300.0))
+      top + Point(0.0, F64(place.ledge) * max(size * 1.45, terrain.ledge_drop * camera.scale))
+    }
     :place(place) => camera.to_screen(terrain.site(place) + Point(6.0, 8.0)) + line * 0.5
   }
 }

@@ -3,7 +3,6 @@ pub data Point { x: F64 = 0.0, y: F64 = 0.0 }
 pub Point is vector
 
 pub fn Point.new(x: F64, y: F64) -> Point { Point { x, y } }
-pub fn Point.distance_to(self, other: Point) -> F64 { (@x - other.x).hypot(@y - other.y) }
 
 pub data Color { red: F64, green: F64, blue: F64 }
 pub Color is vector

@@ -9,6 +9,7 @@ import ./terrain
 pub const walking_time = 2400ms
 const fading_seconds = 1.8
 const finale_seconds = 4.0
+const zooming_seconds = 1.2
 
 // `stride` goes from 0 to 1 during the walk between `from` and `to`.
 pub data Motion {
@@ -16,6 +17,7 @@ pub data Motion {
   to: Place,
   stride: F64 = 1.0,
   seconds: F64 = 0.0,
+  overview: F64 = 0.0,
   finale: Finale = Finale {},
   since_ending: F64 = 0.0,
   clarities: Map<Subject, F64> = Map(),
@@ -40,6 +42,10 @@ pub fn Motion.follow(edit self, journey: Journey, seconds: F64) {
     is_labeled = labels.label(journey, subject) is not none
     @clarities[subject] = approach(@clarity(subject), is_labeled, seconds / fading_seconds)
   }
+}
+
+pub fn Motion.zoom(edit self, shows_everything: Bool, seconds: F64) {
+  @overview = approach(@overview, shows_everything, seconds / zooming_seconds)
 }
 
 // This is 1 for a thing that has a label, and sinks to 0 once the label is lost.

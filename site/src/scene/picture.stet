@@ -47,7 +47,7 @@ fn draw_landmark(pen: Pen, camera: Camera, place: Place, clarity: F64) {
   reach = 180.0 * camera.scale
   if foot.x < -reach or foot.x > camera.width + reach { return }
   haze = Color(0x5c3a5e).toward(Color(0x2c4166), camera.depth)
-  figure.at(pen, foot, camera.scale, () => {
+  figure.at(pen, foot, camera.figure_scale(), () => {
     figure.draw(
       pen,
       landmarks.parts(place),
@@ -65,7 +65,7 @@ fn draw_robot(pen: Pen, camera: Camera, journey: Journey, motion: Motion) {
   figure.at(
     pen,
     camera.to_screen(motion.position()),
-    camera.scale,
+    camera.figure_scale(),
     () => robot.draw(pen, motion, journey.mind.memories.size, has_cell),
   )
 }

@@ -7,6 +7,7 @@ import ../story/beliefs { Belief }
 import ../story/endings { Ending }
 import ../story/memories { Memory, recollection }
 import ./consequences { Consequences, Prospects }
+import ./landscape
 
 pub view Decision() {
   <section id="decision" class="decision" aria-label="Your decision" tabindex="-1">
@@ -51,7 +52,7 @@ view Deeds() {
 view Choice(move: Move, title: Str, gate: Belief?) {
   live is_open = game.journey.allows(move)
 
-  <button class="plain choice" disabled={not @is_open} on.click={game.play(move)}>
+  <button class="plain choice" disabled={not @is_open} on.click={game.play(move)} on.pointerenter={if move is :go(place) { landscape.point_to(place) }} on.pointerleave={landscape.point_to(none)}>
     <span>{title}</span>
     if gate is some(belief) {
       <small>

@@ -6,8 +6,18 @@ import ../rules/labels
 import ../scene/brush { Pen }
 import ../scene/camera { Camera }
 import ../scene/captions { Caption }
+import ../scene/geometry { Point }
 import ../scene/motion { Motion }
 import ../scene/picture
+import ../story/places { Place }
+
+pub var shows_overview = false
+
+// The camera of the latest frame, by which a click is matched to a place.
+var last_camera: Camera? = none
+var pointed: Place? = none
+
+live can_go = @pointed is some(place) and game.journey.allows(:go(place))
 
 live labeled = labels.subjects.filter_map(
   subject => labels.label(game.journey, subject)
@@ -30,12 +40,31 @@ live description = {
   }
 }
 
+pub fn toggle_overview() { @shows_overview = not @shows_overview }
+
+// Lights up the trail to a place.
+pub fn point_to(place: Place?) { @pointed = place }
+
+fn way_under(event: PointerEvent) -> Place? {
+  (try @last_camera).place_at(Point(event.x, event.y), game.journey.ways_down())
+}
+
 pub view Landscape() {
-  <canvas
-    role="img"
-    aria-label="A robot in a crater. {@description}"
-    on.mount={await animate(element)}
-  ></canvas>
+  // Each way down also has a button, so the keyboard has no need of these handlers.
+  <div
+    class="landscape"
+    role="presentation"
+    class.can-go={@can_go}
+    on.pointermove={point_to(way_under(event))}
+    on.pointerleave={point_to(none)}
+    on.click={if way_under(event) is some(place) { game.play(:go(place)) }}
+  >
+    <canvas
+      role="img"
+      aria-label="A robot in a crater. {@description}"
+      on.mount={await animate(element)}
+    ></canvas>
+  </div>
 }
 
 fn animate(canvas: HTMLCanvasElement) {
@@ -43,12 +72,15 @@ fn animate(canvas: HTMLCanvasElement) {
   var motion = Motion(game.journey), last_frame = await Window.next_frame()
   loop {
     now = await Window.next_frame()
-    motion.follow(game.journey, (now - last_frame) / 1000.0)
+    seconds = (now - last_frame) / 1000.0
     last_frame = now
+    motion.follow(game.journey, seconds)
+    motion.zoom(@shows_overview, seconds)
     (width, height) = fit(canvas, pen)
-    camera = Camera(width, height, motion.depth())
-    picture.draw(pen, camera, game.journey, motion, none)
-    captions.draw(pen, camera, motion, @labeled)
+    camera = Camera(width, height, motion.depth(), motion.overview)
+    picture.draw(pen, camera, game.journey, motion, @pointed)
+    captions.draw(pen, camera, motion, @labeled, game.journey.route())
+    @last_camera = camera
   }
 }
 

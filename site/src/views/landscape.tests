@@ -62,3 +62,34 @@ test "the spare cell lights the base, as far as its last window" {
   wait(5s)
   expect color(tab, x, y).r > 240
 }
+
+fn click_canvas(tab: BrowserTab, x: F64, y: F64) {
+  spot = on_canvas(tab, x, y)
+  tab.point_at(css("canvas"), spot.0, spot.1)
+  tab.pointer_down()
+  tab.pointer_up()
+  wait(3s)
+}
+
+test "a click on a landmark goes there, but not past an offer or by a closed way" {
+  tab = open_game()
+  wait(1s)
+  click_canvas(tab, 400.0, 60.0)
+  expect tab.texts(css("h2")) == ["Relay mast"]
+  click_canvas(tab, 485.0, 185.0)
+  tab.click("Let it pass")
+  click_canvas(tab, 365.0, 260.0)
+  expect tab.is_visible("230 m below the rim")
+  click_canvas(tab, 485.0, 185.0)
+  expect tab.texts(css("h2")) == ["Dust flats"]
+}
+
+test "the overview pulls back from the mast, and returns to it" {
+  tab = open_game()
+  tab.click("See the whole crater")
+  wait(3s)
+  expect color(tab, 379.0, 104.0).g < 150
+  tab.click("See the whole crater")
+  wait(3s)
+  expect color(tab, 379.0, 104.0).g > 180
+}
