@@ -1,15 +1,31 @@
-// The state of the game. Only the moves are stored, and all the rest follows from them.
+// The state of the game. Only the moves are saved, and all the rest is found by playing them again.
+// So even a save that was written by hand can't break a rule.
+import json { Json }
+import storage
+
 import ./rules/forecast as forecasts { Forecast }
 import ./rules/journey as rules { Move }
 import ./scene/motion { walking_time }
+import ./story/endings { Ending }
 import ./story/memories { Memory }
 
-var moves: List<Move> = []
+data Save { moves: List<Move> = [], endings: List<Ending> = [] }
+Save is Json
+
+live save = storage.slot("descent", Save {}, on.outside_change: settle())
+
 var picked: Memory? = none
 var hovered: Memory? = none
 
-pub live journey = rules.replay(@moves)
+pub live journey = rules.replay(@save.value.moves)
 pub live mind = @journey.mind
+pub live has_begun = not @save.value.moves.is_empty()
+pub live endings_found = Ending.all.filter(ending => @save.value.endings.has(ending))
+
+pub live is_walking = walk.running
+
+// The robot doesn't meet an experience until it gets there.
+pub live offer = if @is_walking { none } else { @journey.offer }
 
 // The memory that the player has opened, to read it or to erase it.
 pub live selected = if @picked is some(memory) and @mind.holds(memory) { @picked } else { none }
@@ -21,23 +37,33 @@ pub live forecast = match (@selected, @hovered) {
   else => Forecast {}
 }
 
-pub live is_walking = walk.running
-
-// The robot doesn't meet an experience until it gets there.
-pub live offer = if @is_walking { none } else { @journey.offer }
-
 pub fn play(move: Move) {
   if @is_walking or not @journey.allows(move) { return }
-  @moves.push(move)
-  @picked = none
-  @hovered = none
+  @save.change(it => {
+    it.moves.push(move)
+    if move is :finish(ending) and not it.endings.has(ending) { it.endings.push(ending) }
+  })
+
+  settle()
   if move is :go(_) { walk() }
+}
+
+pub fn start_over() {
+  @save.change(it => it.moves.clear())
+  settle()
 }
 
 action walk() {
   restart if running
 
   await sleep(walking_time)
+}
+
+// Drops whatever was half done, since it was about a game that has now changed.
+fn settle() {
+  walk.stop()
+  @picked = none
+  @hovered = none
 }
 
 pub fn toggle(memory: Memory) {
@@ -48,9 +74,3 @@ pub fn toggle(memory: Memory) {
 pub fn deselect() { @picked = none }
 
 pub fn hover(memory: Memory?) { @hovered = memory }
-
-pub fn start_over() {
-  walk.stop()
-  @moves = []
-  @picked = none
-}

@@ -43,3 +43,7 @@ footer button { flex: auto; min-height: 2.6rem }
 .keep { background: var(--memory) }
 .erase { background: var(--loss) }
 .keep:hover, .erase:hover { filter: brightness(1.1) }
+
+.endings { display: flex; flex-wrap: wrap; gap: 0.3rem; margin: 0; padding: 0; list-style: none }
+.endings li { margin: 0; padding: 0.1rem 0.55rem; border: 1px dashed var(--rule); border-radius: 1rem; font-size: 0.72rem; color: var(--faint) }
+.endings .found { border: 1px solid var(--memory); color: var(--memory) }

@@ -91,6 +91,18 @@ view OpenMemory(memory: Memory) {
 }
 
 view Afterword() {
+  <h3 class="eyebrow">"Endings found: {game.endings_found.size} of {Ending.all.size}"</h3>
+  <ul class="endings">
+    for ending in Ending.all {
+      if game.endings_found.has(ending) {
+        <li class="found">{ending.title}</li>
+      } else if ending.gate is some(belief) {
+        <li>"needs “{belief.title}”"</li>
+      } else {
+        <li>"needs nothing at all"</li>
+      }
+    }
+  </ul>
   <footer>
     <button class="keep" on.click={game.start_over()}>"Go down again"</button>
   </footer>

@@ -1,11 +1,22 @@
 // The controls that aren't part of the story.
 import icons { Icon }
+import widgets/dialog
 import widgets/tooltips
 
+import ../game
 import ./landscape
+
+action ask_to_start_over() {
+  skip if running
+
+  detail = "This descent will be lost. The endings that you've found are kept."
+  if await dialog.confirm("Go back to the rim?", detail: detail, accept: "Go back") { game.start_over() }
+}
 
 pub view Toolbar() {
   <Tool label="See the whole crater" icon={icons.mountain} aria-pressed={landscape.shows_overview} on.click={landscape.toggle_overview()}/>
+  <Tool label="Start over" icon={icons.rotate_ccw} disabled={not game.has_begun} on.click={ask_to_start_over()}/>
+  <dialog.ConfirmDialog/>
   <tooltips.Tooltips/>
 }
 

@@ -1,0 +1,81 @@
+import test_tabs { css, wait }
+
+import ./player { erase, open_game, walk_and_keep, way }
+import ./story/places { Place }
+
+with test_tabs
+
+test "a reload in the middle of a walk arrives, and what was erased stays erased" {
+  tab = open_game()
+  erase(tab, "The map")
+  tab.click(way(2))
+  tab.reload()
+  expect tab.is_visible("Keep it") and tab.count(css(".slot")) == 5
+  expect tab.count(css(".gap")) == 2 and not tab.has_text(css("main"), "Halcyon")
+}
+
+test "no memory can be opened during a walk" {
+  tab = open_game()
+  tab.click(way(2))
+  tab.click("The map")
+  wait(3s)
+  expect tab.is_visible("Keep it")
+}
+
+test "starting over asks first, and cuts a walk short" {
+  tab = open_game()
+  walk_and_keep(tab, 2)
+  tab.click("Start over")
+  tab.click("Cancel")
+  expect tab.count(css(".slot")) == 7
+  tab.click(way(1))
+  tab.click("Start over")
+  tab.click("Go back")
+  expect tab.count(css(".slot")) == 6 and tab.is_visible("Relay mast")
+}
+
+test "two tabs share one descent, and an offer can't be traded for twice" {
+  (first, second) = (open_game(), open_game())
+  walk_and_keep(first, 2)
+  walk_and_keep(second, 1)
+  player.walk(first, 1)
+  second.click("The map")
+  erase(first, "The fall")
+  expect second.count(css(".erase")) == 0 and second.is_visible("One window")
+  expect second.texts(css(".slot")) == first.texts(css(".slot"))
+}
+
+test "a forged save can't overfill the mind or jump to the door" {
+  tab = open_game()
+  moves: List<Move> = [:go(:mast), :keep, :go(:pod), :keep, :go(:gully), :keep, :go(:door)]
+  tab.store(:local, "descent", json.encode(Save { moves }))
+  tab.reload()
+  expect tab.count(css(".slot")) == 8 and tab.is_visible("690 m below the rim")
+}
+
+test "the game can be played over a broken save, or with no room to save" {
+  tab = open_game()
+  tab.store(:local, "descent", "static")
+  tab.reload()
+  walk_and_keep(tab, 2)
+  tab.set_storage_full(true)
+  walk_and_keep(tab, 1)
+  expect tab.count(css(".slot")) == 8
+}
+
+test "an ending joins those found before, and they outlast a new descent" {
+  tab = open_game()
+  var moves = List<Move>()
+  for place in [Place.mast, :tracks, :gully, :signpost, :pipeline, :panels, :crates, :lamp] {
+    moves += [Move.go(place), :let_pass]
+  }
+
+  tab.store(:local, "descent", json.encode(Save { moves, endings: [:view, :records] }))
+  player.walk(tab, 1)
+  tab.click("Wait by the door")
+  expect tab.is_visible("Endings found: 3 of 7")
+  expect tab.texts(css(".found")) == ["The View", "Order Closed", "A Good Place to Stop"]
+  tab.click("Go down again")
+  expect tab.stored(:local, "descent")
+    == json.encode(Save { endings: [:view, :records, :stillness] })
+}
