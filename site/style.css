@@ -66,3 +66,7 @@ h1 { margin: 0 auto 0 0; font: italic 400 1.6rem/1.2 var(--serif); letter-spacin
 .recollection { margin: 0; font: italic 1.05rem/1.35 var(--serif); color: var(--memory) }
 
 @keyframes appear { from { opacity: 0 } }
+
+@media (prefers-reduced-motion: reduce) {
+  main * { animation: none !important; transition: none !important }
+}

@@ -1,5 +1,6 @@
 import ./views/account { Account }
 import ./views/decision { Decision }
+import ./views/keys
 import ./views/landscape { Landscape }
 import ./views/slots { Slots }
 import ./views/story { Scene }
@@ -7,7 +8,7 @@ import ./views/toolbar { Toolbar }
 import ./views/web { Web }
 
 view Page() {
-  <main class="dark">
+  <main class="dark" on.keydown={keys.press(event)}>
     <div class="stage">
       <Landscape/>
       <header><h1>"Room for Eight Memories"</h1><Toolbar/></header>

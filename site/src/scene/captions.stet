@@ -51,7 +51,8 @@ fn draw_pin(pen: Pen, from: Point, to: Point) {
 fn position(camera: Camera, motion: Motion, subject: Subject, size: F64) -> Point {
   line = Point(0.0, size * 1.6)
   match subject {
-    :robot => camera.to_screen(motion.position()) - Point(0.0, 68.0 * camera.figure_scale()) - line * 0.5
+    :robot =>
+      camera.to_screen(motion.position()) - Point(0.0, 68.0 * camera.figure_scale()) - line * 0.5
     :sun => backdrop.sun(camera) - Point(0.0, 20.0 * camera.far_scale()) - line * 0.6
     :planet => backdrop.planet(camera) + Point(0.0, 34.0 * camera.far_scale()) + line * 0.5
     :crater => backdrop.far_wall(camera)

@@ -11,7 +11,8 @@ const fading_seconds = 1.8
 const finale_seconds = 4.0
 const zooming_seconds = 1.2
 
-// `stride` goes from 0 to 1 during the walk between `from` and `to`.
+// `stride` goes from 0 to 1 during the walk between `from` and `to`. `seconds` is the clock for
+// things that move by themselves, such as the snow.
 pub data Motion {
   from: Place,
   to: Place,
@@ -34,7 +35,6 @@ pub fn Motion.follow(edit self, journey: Journey, seconds: F64) {
     @to = journey.place
   }
 
-  @seconds += seconds
   @stride = approach(@stride, true, seconds * 1000.0 / F64(walking_time.ms()))
   @since_ending = if journey.ending is none { 0.0 } else { @since_ending + seconds }
   @finale = finale.of(journey.ending) * ease(@since_ending, to: finale_seconds)

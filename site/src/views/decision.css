@@ -36,6 +36,7 @@
 
 .ask { margin: 0; font: 1.05rem/1.35 var(--serif) }
 .hint { margin: 0; font-size: 0.8rem; line-height: 1.4; color: var(--faint) }
+.welcome { margin-bottom: 0.5rem; font-size: 0.9rem; color: #c5c9dc }
 
 footer { display: flex; flex-wrap: wrap; gap: 0.5rem; margin-top: 0.3rem }
 footer button { flex: auto; min-height: 2.6rem }

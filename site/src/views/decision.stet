@@ -9,6 +9,12 @@ import ../story/memories { Memory, recollection }
 import ./consequences { Consequences, Prospects }
 import ./landscape
 
+// The focus follows an opened memory, so that its buttons are one Tab away.
+pub fn open(memory: Memory) {
+  game.toggle(memory)
+  if game.selected is not none { Window.focus("decision") }
+}
+
 pub view Decision() {
   <section id="decision" class="decision" aria-label="Your decision" tabindex="-1">
     if game.is_walking {
@@ -28,6 +34,11 @@ pub view Decision() {
 }
 
 view Ways() {
+  if game.journey.place == :rim {
+    <p class="hint welcome">
+      "Lead the robot down to the silent base. You choose its path, and what it forgets. Choose any of its memories to see what rests on it."
+    </p>
+  }
   <h3 class="eyebrow">"Which way down?"</h3>
   for place in game.journey.ways_down() {
     <Choice move={:go(place)} title={labels.title(game.journey, place)} gate={place.gate}/>
@@ -35,12 +46,12 @@ view Ways() {
 }
 
 view Deeds() {
-  live open = Ending.all.filter(ending => game.journey.allows(:finish(ending)))
-  live closed = Ending.all.size - @open.size
+  live possible = Ending.all.filter(ending => game.journey.allows(:finish(ending)))
+  live closed = Ending.all.size - @possible.size
 
   <h3 class="eyebrow">"What do I do?"</h3>
   <div class="deeds">
-    for ending in @open {
+    for ending in @possible {
       <Choice move={:finish(ending)} title={ending.deed} gate={ending.gate}/>
     }
   </div>
@@ -52,7 +63,13 @@ view Deeds() {
 view Choice(move: Move, title: Str, gate: Belief?) {
   live is_open = game.journey.allows(move)
 
-  <button class="plain choice" disabled={not @is_open} on.click={game.play(move)} on.pointerenter={if move is :go(place) { landscape.point_to(place) }} on.pointerleave={landscape.point_to(none)}>
+  <button
+    class="plain choice"
+    disabled={not @is_open}
+    on.click={game.play(move)}
+    on.pointerenter={if move is :go(place) { landscape.point_to(place) }}
+    on.pointerleave={landscape.point_to(none)}
+  >
     <span>{title}</span>
     if gate is some(belief) {
       <small>

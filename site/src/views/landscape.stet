@@ -72,16 +72,23 @@ fn animate(canvas: HTMLCanvasElement) {
   var motion = Motion(game.journey), last_frame = await Window.next_frame()
   loop {
     now = await Window.next_frame()
-    seconds = (now - last_frame) / 1000.0
+    advance(edit motion, (now - last_frame) / 1000.0)
     last_frame = now
-    motion.follow(game.journey, seconds)
-    motion.zoom(@shows_overview, seconds)
     (width, height) = fit(canvas, pen)
     camera = Camera(width, height, motion.depth(), motion.overview)
     picture.draw(pen, camera, game.journey, motion, @pointed)
     captions.draw(pen, camera, motion, @labeled, game.journey.route())
     @last_camera = camera
   }
+}
+
+// For someone who has asked for less motion, nothing drifts, and each change is over in one frame.
+fn advance(edit motion: Motion, seconds: F64) {
+  is_still = Window.matches_media("(prefers-reduced-motion: reduce)")
+  step = if is_still { 60.0 } else { seconds }
+  motion.follow(game.journey, step)
+  motion.zoom(@shows_overview, step)
+  if not is_still { motion.seconds += seconds }
 }
 
 // Gives the canvas a pixel for each of the screen's, and returns its size in CSS pixels.

@@ -93,3 +93,12 @@ test "the overview pulls back from the mast, and returns to it" {
   wait(3s)
   expect color(tab, 379.0, 104.0).g > 180
 }
+
+test "with reduced motion, a label is gone on the next frame" {
+  tab = open_game()
+  tab.set_reduced_motion(true)
+  wait(2s)
+  erase(tab, "The map")
+  wait(500ms)
+  expect color(tab, 379.0, 104.0).g < 100
+}

@@ -4,6 +4,7 @@ import icons { Icon }
 import ../game
 import ../rules/mind { capacity }
 import ../story/memories { Memory }
+import ./decision
 
 pub view Slots() {
   live held = game.mind.memories
@@ -27,7 +28,7 @@ view Slot(memory: Memory) {
   <button
     class="plain slot"
     aria-pressed={game.selected == memory}
-    on.click={game.toggle(memory)}
+    on.click={decision.open(memory)}
     on.pointerenter={game.hover(memory)}
     on.pointerleave={game.hover(none)}
   >
