@@ -6,6 +6,7 @@ import storage
 import ./rules/forecast as forecasts { Forecast }
 import ./rules/journey as rules { Move }
 import ./scene/motion { walking_time }
+import ./sound
 import ./story/endings { Ending }
 import ./story/memories { Memory }
 
@@ -39,12 +40,14 @@ pub live forecast = match (@selected, @hovered) {
 
 pub fn play(move: Move) {
   if @is_walking or not @journey.allows(move) { return }
+  before = copy @journey
   @save.change(it => {
     it.moves.push(move)
     if move is :finish(ending) and not it.endings.has(ending) { it.endings.push(ending) }
   })
 
   settle()
+  sound.accompany(before, @journey)
   if move is :go(_) { walk() }
 }
 

@@ -4,6 +4,7 @@ import widgets/dialog
 import widgets/tooltips
 
 import ../game
+import ../sound
 import ./help { Help }
 import ./landscape
 
@@ -27,6 +28,7 @@ pub view Toolbar() {
     aria-pressed={landscape.shows_overview}
     on.click={landscape.toggle_overview()}
   />
+  <Tool label="Sound" icon={if sound.is_on { icons.volume_2 } else { icons.volume_x }} aria-pressed={sound.is_on} on.click={sound.toggle()}/>
   <Tool
     label="Start over"
     icon={icons.rotate_ccw}
