@@ -4,9 +4,9 @@
 
 :root {
   color-scheme: dark;
+  font-size: clamp(100%, min(1.1vw, 1.95vh), 160%);
   --night: #0a0d1a;
   --panel: #101426;
-  --raised: #191f38;
   --rule: #2a3152;
   --ink: #ece6da;
   --faint: #9aa1bf;
@@ -40,6 +40,8 @@ main {
 }
 
 h1 { margin: 0 auto 0 0; font: italic 400 1.6rem/1.2 var(--serif); letter-spacing: 0 }
+.stage header .icon { color: var(--ink); background: none }
+.stage header .icon:enabled:is(:hover, [aria-pressed="true"]) { background: #ffffff1c }
 
 .mind { grid-area: mind; padding: 0 1rem 1rem }
 
@@ -65,8 +67,24 @@ h1 { margin: 0 auto 0 0; font: italic 400 1.6rem/1.2 var(--serif); letter-spacin
 .eyebrow b { font-weight: inherit; color: var(--memory) }
 .recollection { margin: 0; font: italic 1.05rem/1.35 var(--serif); color: var(--memory) }
 
+dialog { border: 1px solid var(--rule); background: var(--panel); color: var(--ink) }
+dialog h2 { font: 400 1.5rem/1.2 var(--serif) }
+
 @keyframes appear { from { opacity: 0 } }
 
 @media (prefers-reduced-motion: reduce) {
   main * { animation: none !important; transition: none !important }
+}
+
+/* On a narrow screen the parts stack, and the decision stays in reach at the bottom. */
+@media (max-width: 60rem) {
+  main { display: flex; flex-direction: column; height: auto; min-height: 100dvh }
+  .stage { height: min(76vw, 28rem) }
+  .stage header { inset: 0.25rem 0.25rem auto 0.75rem }
+  .stage header .icon { width: 2.25rem; min-width: 0 }
+  h1 { font-size: clamp(1rem, 4.4vw, 1.6rem) }
+  .story, .narration { display: contents }
+  .mind { order: 1; padding: 0.5rem 0.8rem 0 }
+  .account { order: 2; flex: 1; align-content: start }
+  .decision { order: 3; position: sticky; bottom: 0 }
 }

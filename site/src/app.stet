@@ -1,3 +1,4 @@
+import ./game
 import ./views/account { Account }
 import ./views/decision { Decision }
 import ./views/keys
@@ -7,15 +8,23 @@ import ./views/story { Scene }
 import ./views/toolbar { Toolbar }
 import ./views/web { Web }
 
+// Each new scene is read from its top, wherever the player had scrolled to.
+task show_scene {
+  restart on game.journey.place, game.journey.ending
+
+  Window.scroll("narration", 0, 0)
+  Window.scroll_into_view("stage")
+}
+
 view Page() {
   <main class="dark" on.keydown={keys.press(event)}>
-    <div class="stage">
+    <div id="stage" class="stage">
       <Landscape/>
       <header><h1>"Room for Eight Memories"</h1><Toolbar/></header>
     </div>
     <section class="mind" aria-label="My mind"><Web/><Slots/></section>
     <div class="story">
-      <div class="narration"><Scene/><Account/></div>
+      <div id="narration" class="narration"><Scene/><Account/></div>
       <Decision/>
     </div>
   </main>

@@ -39,12 +39,18 @@
 .welcome { margin-bottom: 0.5rem; font-size: 0.9rem; color: #c5c9dc }
 
 footer { display: flex; flex-wrap: wrap; gap: 0.5rem; margin-top: 0.3rem }
-footer button { flex: auto; min-height: 2.6rem }
-.keep, .erase { flex-grow: 3; border-color: transparent; font-weight: 600; color: #1c1220 }
-.keep { background: var(--memory) }
-.erase { background: var(--loss) }
-.keep:hover, .erase:hover { filter: brightness(1.1) }
+footer button { flex: auto; min-height: 2.6rem; border: 1px solid #46507e; background: #1e2544; font-size: 0.88rem }
+footer :is(.keep, .erase) { flex-grow: 3; border-color: transparent; font-weight: 600; color: #1c1220 }
+footer .keep { background: var(--memory) }
+footer .erase { background: var(--loss) }
+footer button:hover { filter: brightness(1.15) }
 
 .endings { display: flex; flex-wrap: wrap; gap: 0.3rem; margin: 0; padding: 0; list-style: none }
 .endings li { margin: 0; padding: 0.1rem 0.55rem; border: 1px dashed var(--rule); border-radius: 1rem; font-size: 0.72rem; color: var(--faint) }
 .endings .found { border: 1px solid var(--memory); color: var(--memory) }
+
+@media (max-width: 60rem) {
+  .decision { gap: 0.3rem; padding: 0.6rem 1rem 0.7rem }
+  .welcome { margin-bottom: 0.1rem; font-size: 0.78rem }
+  .ask { font-size: 0.95rem }
+}

@@ -55,3 +55,10 @@
   text-transform: uppercase;
   color: inherit;
 }
+
+@media (max-width: 42rem) {
+  .slots { grid-template-columns: repeat(5, minmax(0, 1fr)); grid-auto-rows: 3.7rem; row-gap: 0.4rem }
+  .offered, .tally { grid-area: 1 / 5 / 3 }
+  .slot, .vacant, .offered { gap: 0.15rem; font-size: 0.8rem; line-height: 1 }
+  .slots :global(svg) { width: 1.15rem; height: 1.15rem }
+}

@@ -16,3 +16,13 @@ h2 { margin: 0; font: 400 1.7rem/1.1 var(--serif); letter-spacing: 0 }
 .explanation p { margin: 0; animation: appear 1s 0.3s backwards }
 .explanation p:last-child { animation-delay: 1.6s }
 .explanation .answer { font: italic 1.55rem/1.2 var(--serif); color: var(--memory); animation-delay: 0.9s }
+
+@media (max-height: 46rem) {
+  .scene { min-height: 8rem; padding-top: 0.8rem }
+}
+
+@media (max-width: 60rem) {
+  .scene { gap: 0.25rem; min-height: 8rem; padding: 0.25rem 1rem 0 }
+  h2 { font-size: 1.35rem }
+  .prose { font-size: 1rem; line-height: 1.3 }
+}
