@@ -51,8 +51,7 @@ fn draw_pin(pen: Pen, from: Point, to: Point) {
 fn position(camera: Camera, motion: Motion, subject: Subject, size: F64) -> Point {
   line = Point(0.0, size * 1.6)
   match subject {
-    :robot =>
-      camera.to_screen(motion.position()) - Point(0.0, 68.0 * camera.figure_scale()) - line * 0.5
+    :robot => camera.to_screen(motion.position()) + beside_robot(camera, motion, size)
     :sun => backdrop.sun(camera) - Point(0.0, 20.0 * camera.far_scale()) - line * 0.6
     :planet => backdrop.planet(camera) + Point(0.0, 34.0 * camera.far_scale()) + line * 0.5
     :crater => backdrop.far_wall(camera)
@@ -65,6 +64,15 @@ fn position(camera: Camera, motion: Motion, subject: Subject, size: F64) -> Poin
     }
     :place(place) => camera.to_screen(terrain.site(place) + Point(6.0, 8.0)) + line * 0.5
   }
+}
+
+// On the middle ridge, a label over the robot's head would cover that of the landmark behind it.
+fn beside_robot(camera: Camera, motion: Motion, size: F64) -> Point {
+  overhead = Point(0.0, -68.0 * camera.figure_scale() - size * 0.8)
+  behind = Point(-28.0, -36.0) * camera.figure_scale() - Point(size * 2.6, 0.0)
+  from = if motion.from.lane == :middle { behind } else { overhead }
+  to = if motion.to.lane == :middle { behind } else { overhead }
+  from + (to - from) * ease(motion.stride)
 }
 
 fn draw_text(pen: Pen, camera: Camera, caption: Caption, spot: Point, size: F64) {

@@ -18,7 +18,7 @@ pub view Consequences(memory: Memory) {
       <li class="loss">"I would stop believing {quoted(@ahead.lost)}."</li>
     }
     if @ahead.has_circle {
-      <li>"Some of these argue for each other, but a circle holds nothing up."</li>
+      <li>"Some lean on each other, but a circle holds nothing up."</li>
     }
     if not @ahead.lost_names.is_empty() {
       <li class="loss">

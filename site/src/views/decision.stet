@@ -36,7 +36,7 @@ pub view Decision() {
 view Ways() {
   if game.journey.place == :rim {
     <p class="hint welcome">
-      "Lead the robot down to the silent base. You choose its path, and what it forgets. Choose any of its memories to see what rests on it."
+      "Lead the robot down to the silent base. You choose its path, and what it forgets. Open any of its memories to see what rests on it."
     </p>
   }
   <h3 class="eyebrow">"Which way down?"</h3>

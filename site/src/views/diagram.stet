@@ -7,9 +7,7 @@ const rows = 3
 const per_row = 5
 const node_width = 20.0
 
-pub data Node { key belief: Belief, row: Int, x: F64 }
-
-pub fn Node.y(self) -> F64 { 64.0 - 26.0 * F64(@row) }
+pub data Node { key belief: Belief, row: Int, x: F64, y: F64 = 0.0 }
 
 pub type Support = memory(Memory) | belief(Belief)
 
@@ -20,7 +18,19 @@ pub fn nodes(mind: Mind) -> List<Node> {
   var wishes = List<Node>(), placed = List<Node>()
   for reason in mind.argument { wishes.push(above_support(mind, reason, wishes)) }
   for row in 0..rows { placed += spread(wishes.filter(node => node.row == row)) }
+
+  // The rows that are in use share the height between them.
+  top_row = placed.map(node => node.row).max() else 0
+  for edit node in placed { node.y = row_y(node.row, top_row) }
   placed
+}
+
+table row_y(row: Int, top_row: Int) -> F64 {
+  0 | 0 => 40.0
+  0 | 1 => 56.0
+  0 | _ => 66.0
+  1 | 2 => 38.0
+  _ | _ => 10.0
 }
 
 fn above_support(mind: Mind, reason: Reason, earlier: [Node]) -> Node {
@@ -79,7 +89,7 @@ pub fn threads(mind: Mind, placed: [Node]) -> List<Thread> {
       found.push(Thread {
         support: :belief(from.belief),
         x: from.x,
-        y: from.y(),
+        y: from.y,
         to,
         is_spare: false,
       })

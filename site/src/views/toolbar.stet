@@ -28,7 +28,12 @@ pub view Toolbar() {
     aria-pressed={landscape.shows_overview}
     on.click={landscape.toggle_overview()}
   />
-  <Tool label="Sound" icon={if sound.is_on { icons.volume_2 } else { icons.volume_x }} aria-pressed={sound.is_on} on.click={sound.toggle()}/>
+  <Tool
+    label="Sound"
+    icon={if sound.is_on { icons.volume_2 } else { icons.volume_x }}
+    aria-pressed={sound.is_on}
+    on.click={sound.toggle()}
+  />
   <Tool
     label="Start over"
     icon={icons.rotate_ccw}

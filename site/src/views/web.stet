@@ -17,7 +17,7 @@ pub view Web() {
           class="belief"
           class.doomed={game.forecast.lost.has(node.belief)}
           style.left="{node.x}%"
-          style.top="{node.y()}%"
+          style.top="{node.y}%"
         >
           {node.belief.title}
         </li>
@@ -28,7 +28,7 @@ pub view Web() {
 }
 
 view Strand(thread: Thread) {
-  live end = thread.to.y() + 7.0
+  live end = thread.to.y + 7.0
   live middle = (thread.y + @end) / 2.0
 
   <path
