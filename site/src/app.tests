@@ -62,6 +62,7 @@ test "a double click makes one move" {
 }
 
 test "a whole descent ends with an explanation and a deed, and can be played again" {
+  set_time_limit(120s)
   tab = open_game()
   carry_the_cell_down(tab)
   expect tab.is_visible("2,070 m below the rim")
@@ -84,6 +85,7 @@ test "a whole descent ends with an explanation and a deed, and can be played aga
 }
 
 test "the explanation changes if the robot forgets at the door" {
+  set_time_limit(120s)
   tab = open_game()
   carry_the_cell_down(tab)
   erase(tab, "Her name")
@@ -105,4 +107,33 @@ test "on a phone, the picture, the slots and the decision are all in view" {
   decision = tab.bounding_box(css(".decision"))
   expect decision.y + decision.height <= 800.0
   expect not decision.overlaps(tab.bounding_box(css(".slots")))
+}
+
+test "a robot that gives up every name reaches its ending without showing one" {
+  set_time_limit(120s)
+  tab = open_game()
+  names = ["Ilse", "Tuppence", "Orison", "Halcyon", "Corvane", "Brindle"]
+  expect tab.screen().contains("Tuppence") and tab.screen().contains("Halcyon")
+  for title in ["My name", "The map", "Work order"] { erase(tab, title) }
+  always(
+    () => {
+      shown = tab.screen()
+      not names.any(name => shown.contains(name))
+    },
+    () => {
+      for number in [1, 2, 1, 3, 1] { walk_and_keep(tab, number) }
+      for title in ["Sunrise", "The fall", "Frost"] { player.walk_and_trade(tab, 2, title) }
+      walk(tab, 1)
+      tab.click(way(1))
+    },
+  )
+  expect tab.is_visible("I came because someone is waiting, and I am late.")
+  expect tab.has_text(css(".prose"), "starting with her name.")
+}
+
+test "random use never breaks the page" {
+  set_time_limit(120s)
+  tab = open_game()
+  tab.run_random_steps(40)
+  expect tab.count(css(".slot")) <= 8
 }

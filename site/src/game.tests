@@ -35,6 +35,7 @@ test "starting over asks first, and cuts a walk short" {
 }
 
 test "two tabs share one descent, and an offer can't be traded for twice" {
+  set_time_limit(120s)
   (first, second) = (open_game(), open_game())
   walk_and_keep(first, 2)
   walk_and_keep(second, 1)

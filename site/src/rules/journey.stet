@@ -63,6 +63,12 @@ pub fn Journey.play(edit self, move: Move) -> Bool {
   claim every memory in old @mind.memories { @mind.holds(memory) or move == :erase(memory) }
   claim every memory in @mind.memories { (old @mind).holds(memory) or old @offer == memory }
 
+  // What's erased is gone, and the offer is kept in its place.
+  claim if result and move is :erase(memory) { not @mind.holds(memory) or old @offer == memory }
+  claim if result and move is :keep | :erase(_) and old @offer is some(memory) {
+    @mind.holds(memory)
+  }
+
   // It goes down a ledge at a time, and never by a way whose belief has fallen.
   claim if @place != old @place {
     @place.ledge == old @place.ledge + 1
@@ -107,7 +113,9 @@ fn with_new_beliefs(told: [Belief], mind: Mind) -> List<Belief> {
 }
 
 // Whatever the robot forgets, there's still a way down, and something to do at the bottom.
-pub proof fn is_never_stranded(mind: Mind, from: Place) {
-  claim from == :door or any to: Place { to.ledge == from.ledge + 1 and is_open(mind, to.gate) }
-  claim any ending: Ending { is_open(mind, ending.gate) }
+pub proof fn is_never_stranded(journey: Journey) {
+  require journey.ending is none
+  claim journey.allows(:let_pass)
+    or (any place: Place { journey.allows(:go(place)) })
+    or (any ending: Ending { journey.allows(:finish(ending)) })
 }

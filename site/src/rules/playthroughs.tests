@@ -2,11 +2,14 @@
 import random
 
 import ../story/beliefs { reasons }
-import ../story/endings { Ending }
+import ../story/endings { Ending, epilogue }
 import ../story/motives { Motive }
+import ../story/names { Name }
 import ../story/places { Place }
 import ./explanation
 import ./journey { Journey, Move }
+import ./narration
+import ./voice
 
 fn choose_move(journey: Journey, edit rng: random.Rng) -> Move? {
   var moves: List<Move> = [:keep, :let_pass]
@@ -54,4 +57,29 @@ test "every place, reason, motive and ending can be reached by play" {
   }
 
   expect places.keys() == [] and endings.keys() == [] and motives.keys() == [] and unused == []
+}
+
+fn everything_said(journey: Journey) -> List<Text> {
+  told = explanation.explain(journey)
+  var said: List<Text> = [narration.scene(journey), told.greeting, told.answer, told.evidence]
+  for passage in narration.account(journey) {
+    if passage.conclusion is some(both) { said += [both.because, both.statement] }
+  }
+
+  if journey.ending is some(ending) { said.push(narration.tell(journey.mind, epilogue(ending))) }
+  said
+}
+
+// The proofs cover the names in the table. This looks for one that the story has and the table
+// lacks.
+test "every proper noun in the narration is a name that the robot knows" (seed: Int) {
+  for journey in wander(seed) {
+    known = Name.all.filter(name => voice.knows(journey.mind, name))
+    words = everything_said(journey).flat_map(text => text.split(' ').list().map(word => "{word}"))
+    for index in 1..words.size {
+      if words[index].bytes is ['A'..='Z', 'a'..='z', ..] and not words[index - 1].has('.') {
+        expect known.any(name => words[index].starts_with(name.spelling))
+      }
+    }
+  }
 }
