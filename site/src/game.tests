@@ -17,6 +17,7 @@ test "a reload in the middle of a walk arrives, and what was erased stays erased
 test "no memory can be opened during a walk" {
   tab = open_game()
   tab.click(way(2))
+  expect tab.texts(css(".scene")) == ["Going down to Survey cairn My left tread squeaks."]
   tab.click("The map")
   wait(3s)
   expect tab.is_visible("Keep it")

@@ -6,15 +6,16 @@ import ../rules/narration
 import ../rules/voice { say }
 import ../story/endings
 import ../story/memories { recollection }
+import ../story/scenes
 
 pub view Scene() {
   live place = game.journey.place
 
   <section class="scene" aria-live="polite">
     if game.is_walking {
-      <p class="eyebrow">"Descending"</p>
-      <h2>"…"</h2>
-      <p class="prose">"I go down."</p>
+      <p class="eyebrow">"Going down to"</p>
+      <h2>{labels.title(game.journey, @place)}</h2>
+      <p class="prose">{narration.tell(game.mind, [scenes.on_the_way(@place.ledge)])}</p>
     } else if game.journey.ending is some(ending) {
       <p class="eyebrow">"The end"</p>
       <h2>{ending.title}</h2>
