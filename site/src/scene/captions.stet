@@ -55,8 +55,8 @@ fn position(camera: Camera, motion: Motion, subject: Subject, size: F64) -> Poin
     :sun => backdrop.sun(camera) - Point(0.0, 20.0 * camera.far_scale()) - line * 0.6
     :planet => backdrop.planet(camera) + Point(0.0, 34.0 * camera.far_scale()) + line * 0.5
     :crater => backdrop.far_wall(camera)
-    :place(:door) => base.top(camera) - line * (0.5 + motion.overview)
-    :friend => base.top(camera) - line * (1.5 + motion.overview)
+    :place(:door) => beside_base(camera, motion, line * 0.5)
+    :friend => beside_base(camera, motion, line * 1.5)
     :place(place) if is_pinned(place, motion) => {
       // Each label is a line lower than the last, so that they can't overlap on any screen.
       top = camera.to_screen(Point(terrain.site(place).x, 300.0))
@@ -73,6 +73,13 @@ fn beside_robot(camera: Camera, motion: Motion, size: F64) -> Point {
   from = if motion.from.lane == :middle { behind } else { overhead }
   to = if motion.to.lane == :middle { behind } else { overhead }
   from + (to - from) * ease(motion.stride)
+}
+
+// The base's labels are over it until it's tall enough to reach those in the sky, and then under it.
+fn beside_base(camera: Camera, motion: Motion, gap: Point) -> Point {
+  over = base.top(camera) - gap - Point(0.0, 30.0 * motion.overview)
+  under = camera.to_screen(terrain.site(:door) + Point(80.0, 14.0)) + gap
+  over + (under - over) * ease(camera.depth, from: 7.0 / 9.0, to: 8.0 / 9.0) * (1.0 - motion.overview)
 }
 
 fn draw_text(pen: Pen, camera: Camera, caption: Caption, spot: Point, size: F64) {
