@@ -137,3 +137,25 @@ test "random use never breaks the page" {
   tab.run_random_steps(40)
   expect tab.count(css(".slot")) <= 8
 }
+
+test "an experience is told only while it's held, and one that passes leaves nothing" {
+  tab = open_game()
+  walk(tab, 2)
+  expect tab.count(css(".recollection")) == 0
+  tab.click("Keep it")
+  expect tab.is_visible("Four letters, stitched in red on the cuff of a glove: Ilse.")
+  erase(tab, "Her name")
+  expect tab.count(css(".recollection")) == 0
+  walk(tab, 2)
+  tab.click("Let it pass")
+  expect tab.count(css(".recollection")) == 0 and tab.count(css(".slot")) == 6
+}
+
+test "a second set of support is drawn as a spare thread until it's needed" {
+  tab = open_game()
+  walk_and_keep(tab, 2)
+  walk_and_keep(tab, 2)
+  expect tab.count(css(".web path")) == 9 and tab.count(css(".web .spare")) == 1
+  erase(tab, "Her name")
+  expect tab.count(css(".web path")) == 8 and tab.count(css(".web .spare")) == 0
+}

@@ -75,11 +75,13 @@ fn beside_robot(camera: Camera, motion: Motion, size: F64) -> Point {
   from + (to - from) * ease(motion.stride)
 }
 
-// The base's labels are over it until it's tall enough to reach those in the sky, and then under it.
+// The base's labels are over it until it's tall enough to reach those in the sky, and then under
+// it.
 fn beside_base(camera: Camera, motion: Motion, gap: Point) -> Point {
   over = base.top(camera) - gap - Point(0.0, 30.0 * motion.overview)
   under = camera.to_screen(terrain.site(:door) + Point(80.0, 14.0)) + gap
-  over + (under - over) * ease(camera.depth, from: 7.0 / 9.0, to: 8.0 / 9.0) * (1.0 - motion.overview)
+  over
+    + (under - over) * ease(camera.depth, from: 7.0 / 9.0, to: 8.0 / 9.0) * (1.0 - motion.overview)
 }
 
 fn draw_text(pen: Pen, camera: Camera, caption: Caption, spot: Point, size: F64) {

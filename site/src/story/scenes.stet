@@ -58,13 +58,13 @@ pub table thought(place: Place) -> Line {
 
 // It has only a moment to say this, on its way to a ledge.
 pub table on_the_way(ledge: Int) -> Line {
-  1 => line("My left tread squeaks.")
-  2 => given(:holding(:voice), "I mind the step.", otherwise: "I miss a step.")
-  3 => given(:believing(:bearings), "Left here, I think.", otherwise: "Down seems likely.")
-  4 => line("The sun is getting harder to see.")
-  5 => given(:holding(:song), "I hum as I go.", otherwise: "It is very quiet.")
-  6 => given(:believing(:mortal), "I go carefully.", otherwise: "The dust has turned to frost.")
-  7 => given(:believing(:friend), "Hold on, Ilse.", otherwise: "I am in no hurry.")
-  8 => line("My lamp is all the day there is.")
+  1    => line("My left tread squeaks.")
+  2    => given(:holding(:voice), "I mind the step.", otherwise: "I miss a step.")
+  3    => given(:believing(:bearings), "Left here, I think.", otherwise: "Down seems likely.")
+  4    => line("The sun is getting harder to see.")
+  5    => given(:holding(:song), "I hum as I go.", otherwise: "It is very quiet.")
+  6    => given(:believing(:mortal), "I go carefully.", otherwise: "The dust has turned to frost.")
+  7    => given(:believing(:friend), "Hold on, Ilse.", otherwise: "I am in no hurry.")
+  8    => line("My lamp is all the day there is.")
   else => given(:believing(:home), "Nearly home.", otherwise: "There is no more down.")
 }

@@ -1,6 +1,8 @@
 import test_tabs { BrowserTab, TestColor, css, wait }
 
 import ../player { carry_the_cell_down, erase, open_game, walk_and_keep, way }
+import ../scene/terrain
+import ../story/places { Place }
 
 with test_tabs
 
@@ -101,4 +103,20 @@ test "with reduced motion, a label is gone on the next frame" {
   erase(tab, "The map")
   wait(500ms)
   expect color(tab, 379.0, 104.0).g < 100
+}
+
+fn has_trail(tab: BrowserTab, to: Place) -> Bool {
+  List
+    .filled_by(14, step => terrain.trail(:cairn, to, 0.85 + F64(step) * 0.002))
+    .any(point => color(tab, point.x - terrain.ledge_width, point.y - terrain.ledge_drop).g > 115)
+}
+
+test "the dotted trail to the bench goes when the friend does" {
+  tab = open_game()
+  walk_and_keep(tab, 2)
+  wait(1s)
+  expect has_trail(tab, :bench) and has_trail(tab, :tracks)
+  erase(tab, "Her name")
+  wait(3s)
+  expect not has_trail(tab, :bench) and has_trail(tab, :tracks)
 }
