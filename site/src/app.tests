@@ -65,7 +65,7 @@ test "a whole descent ends with an explanation and a deed, and can be played aga
   set_time_limit(120s)
   tab = open_game()
   carry_the_cell_down(tab)
-  expect tab.is_visible("2,070 m below the rim")
+  expect tab.is_visible("1,840 m below the rim")
   expect tab.texts(css(".explanation p")) == [
     "My name is Tuppence.",
     "I came because Ilse is cold, and I am carrying the heat.",
@@ -73,7 +73,7 @@ test "a whole descent ends with an explanation and a deed, and can be played aga
       + "There are 2 gaps in my account. I hope that they were small.",
   ]
   expect tab.texts(css(".choice span"))
-    == ["Fit the spare cell", "Knock three times", "Wipe my treads", "Wait by the door"]
+    == ["Fit the spare cell", "Knock three times", "Call out", "Wipe my treads", "Wait by the door"]
   expect tab.is_visible("3 other things did not occur to me.")
   tab.click(way(1))
   expect tab.texts(css("h2")) == ["Warmth"] and tab.has_text(css(".prose"), "about the tea.")

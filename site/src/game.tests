@@ -75,7 +75,7 @@ test "an ending joins those found before, and they outlast a new descent" {
   tab.store(:local, "descent", json.encode(Save { moves, endings: [:view, :records] }))
   player.walk(tab, 1)
   tab.click("Wait by the door")
-  expect tab.is_visible("Endings found: 3 of 7")
+  expect tab.is_visible("Endings found: 3 of 8")
   expect tab.texts(css(".found")) == ["The View", "Order Closed", "A Good Place to Stop"]
   tab.click("Go down again")
   expect tab.stored(:local, "descent")

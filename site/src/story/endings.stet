@@ -6,6 +6,7 @@ pub table Ending | gate: Belief? | deed: Str                | title: Str {
   warmth         | :helpful      | "Fit the spare cell"     | "Warmth"
   gift           | :spendable    | "Open my chest"          | "Everything I Had"
   company        | :alive        | "Knock three times"      | "Company"
+  answer         | :friend       | "Call out"               | "An Answer"
   home           | :home         | "Wipe my treads"         | "My Corner"
   view           | :beauty       | "Turn round and look up" | "The View"
   records        | :sent         | "Recover the records"    | "Order Closed"
@@ -58,6 +59,19 @@ pub table epilogue(ending: Ending) -> List<Line> {
       :knowing(:friend),
       "Ilse tells me everything I have lost, eight things at a time.",
       otherwise: "She tells me everything I have lost, starting with her name.",
+    ),
+  ]
+  :answer    => [
+    given(
+      :knowing(:friend),
+      "“Ilse,” I say, as loudly as I can. This is what I kept it for.",
+      otherwise: "I open my speaker, and find that I have no name to call. So I call, “It is me.”",
+    ),
+    line("For a long time there is only the snow. Then a bolt slides back."),
+    given(
+      :knowing(:robot),
+      "“Tuppence?” she says, and it matches.",
+      otherwise: "She says a short, silly word, twice. I think that it is mine.",
     ),
   ]
   :home      => [

@@ -31,9 +31,10 @@ pub table Place | ledge: Int | lane: Lane | memory: Memory? | gate: Belief? | la
   door          | 9          | :far       | none            | none          | "Halcyon"
 }
 
-pub const meters_per_ledge = 230
+const meters_per_ledge = 230
 
-pub fn Place.depth(self) -> Int { @ledge * meters_per_ledge }
+// The door is on the same level floor as the lamp.
+pub fn Place.depth(self) -> Int { min(@ledge, Place.lamp.ledge) * meters_per_ledge }
 
 // What a place looks like to a robot that has no word for it.
 pub table Place.shape(self) -> Str {
