@@ -22,9 +22,17 @@ pub fn Mind.new(memories: [Memory]) -> Mind {
   mind
 }
 
-pub fn Mind.holds(self, memory: Memory) -> Bool { @memories.has(memory) }
+pub fn Mind.holds(self, memory: Memory) -> Bool {
+  claim result == any held in @memories { held == memory }
 
-pub fn Mind.believes(self, belief: Belief) -> Bool { reasoning.concludes(@argument, belief) }
+  @memories.has(memory)
+}
+
+pub fn Mind.believes(self, belief: Belief) -> Bool {
+  claim result == any step in @argument { step.belief == belief }
+
+  reasoning.concludes(@argument, belief)
+}
 
 // Every set of support that's complete, including the spare ones that the argument didn't need.
 pub fn Mind.complete_reasons(self) -> List<Reason> {

@@ -5,10 +5,16 @@ import ../story/memories { Memory }
 
 // An argument is a list of reasons, in the order in which they were accepted.
 pub fn concludes(argument: [Reason], belief: Belief) -> Bool {
+  claim result == any step in argument { step.belief == belief }
+
   argument.any(step => step.belief == belief)
 }
 
 pub fn is_complete(reason: Reason, held: [Memory], argument: [Reason]) -> Bool {
+  claim result
+    or (any memory in reason.memories { not held.has(memory) })
+    or (any belief in reason.beliefs { not concludes(argument, belief) })
+
   reason.memories.all(memory => held.has(memory))
     and reason.beliefs.all(belief => concludes(argument, belief))
 }

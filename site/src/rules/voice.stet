@@ -1,5 +1,5 @@
 // The story is written with its names in it. This takes out the ones that the robot has forgotten,
-// and all of the story's text passes through here on its way to the page.
+// and all text that has a name in it passes through here on its way to the page.
 import ../story/names { Name }
 import ./mind { Mind }
 
