@@ -25,3 +25,7 @@ test "it blames the slope only when it believes nothing" (held: List<Memory>) {
   mind = Mind(held)
   expect (motive_of(mind) == :gravity) == mind.argument.is_empty()
 }
+
+test "a robot that believes only that it chose to come says so" {
+  expect motive_of(Mind([:promise, :letter])) == :resolve
+}

@@ -9,6 +9,7 @@ pub table Motive | beliefs: [Belief]     | answer: Str {
   repair         | [:helpful]            | "I came because something here is broken, and I have the part."
   homecoming     | [:home]               | "I did not come. I came back. I live here."
   friendship     | [:friend]             | "I came to see Ilse. We are friends."
+  resolve        | [:free]               | "I came because I decided to. I no longer have the rest."
   last_resort    | [:alone]              | "I came because nobody else was going to."
   spare_part     | [:spendable]          | "I came because there is a hole here, in the shape of my heart."
   wonder         | [:beauty]             | "I came to see what was on the way."
