@@ -18,6 +18,7 @@ pub type Journey {
   pub readonly ending: Ending?,
 }
   claim every step in @mind.argument { @told.has(step.belief) }
+  claim @offer is none or @offer == @place.memory
 
 pub fn Journey.new() -> Journey {
   mind = Mind(first_memories)
@@ -44,6 +45,19 @@ pub fn is_open(mind: Mind, gate: Belief?) -> Bool {
 }
 
 pub fn Journey.allows(self, move: Move) -> Bool {
+  // A choice is open exactly while its belief stands, so it can't close without cause either.
+  claim result
+    == (@ending is none and match move {
+      :go(place) => @offer is none
+        and place.ledge == @place.ledge + 1
+        and if place.gate is some(belief) { @mind.believes(belief) }
+      :keep => @offer is not none and @mind.memories.size < 8
+      :let_pass => @offer is not none
+      :erase(memory) => @mind.memories.has(memory)
+      :finish(ending) => @place == :door
+        and if ending.gate is some(belief) { @mind.believes(belief) }
+    })
+
   if @ending is not none { return false }
   match move {
     :go(place) => @offer is none and place.ledge == @place.ledge + 1 and is_open(@mind, place.gate)
@@ -69,6 +83,17 @@ pub fn Journey.play(edit self, move: Move) -> Bool {
     @mind.holds(memory)
   }
 
+  // An experience that's let pass isn't kept, and each offer is answered only once.
+  claim if move is :let_pass | :go(_) | :finish(_) { identical(@mind, old @mind) }
+  claim if result and move is :keep | :let_pass | :erase(_) { @offer is none }
+
+  // A walk arrives at the chosen place, and finds what's there. No other move takes a step.
+  claim if result and move is :go(place) {
+    @place == place and @offer == place.memory and @behind == old @behind + [old @place]
+  } else {
+    @place == old @place and @behind == old @behind
+  }
+
   // It goes down a ledge at a time, and never by a way whose belief has fallen.
   claim if @place != old @place {
     @place.ledge == old @place.ledge + 1
@@ -80,6 +105,14 @@ pub fn Journey.play(edit self, move: Move) -> Bool {
     old @ending is none
       and @place == :door
       and if @ending?.gate is some(belief) { @mind.believes(belief) }
+  }
+
+  // The ending is the one that the player chose.
+  claim if result and move is :finish(ending) { @ending == ending } else { @ending == old @ending }
+
+  // The account keeps each gap, and has none for a belief that never stood.
+  claim every belief: Belief {
+    @told.has(belief) == ((old @told).has(belief) or @mind.believes(belief))
   }
 
   if not @allows(move) { return false }
@@ -109,6 +142,10 @@ fn Journey.keep_offer(edit self) {
 }
 
 fn with_new_beliefs(told: [Belief], mind: Mind) -> List<Belief> {
+  claim every belief: Belief {
+    result.has(belief) == (told.has(belief) or mind.believes(belief))
+  }
+
   told + mind.argument.map(step => step.belief).filter(belief => not told.has(belief))
 }
 

@@ -57,7 +57,16 @@ pub fn Mind.erase(edit self, memory: Memory) {
     @holds(other) == (other != memory and (old self).holds(other))
   }
 
+  claim every step in @argument { (old self).believes(step.belief) }
+
   slot = @memories.find(memory) else return
   _ = @memories.remove(slot)
   @argument = reasoning.argue(@memories, reasons)
+  proof reasoning.forgetting_adds_nothing(
+    @memories,
+    @argument,
+    old @memories,
+    old @argument,
+    reasons,
+  )
 }
