@@ -14,6 +14,7 @@ pub type Mind { pub readonly memories: List<Memory>, pub readonly argument: List
   }
   claim reasoning.is_grounded(@argument, @memories, reasons)
   claim reasoning.is_exhaustive(@argument, @memories, reasons)
+  claim reasoning.is_concise(@argument)
 
 // A mind with as many of these memories as fit.
 pub fn Mind.new(memories: [Memory]) -> Mind {

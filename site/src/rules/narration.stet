@@ -1,5 +1,5 @@
 // What the robot says. None of it is stored: it's all told afresh from the mind as it is now.
-import ../story/beliefs { Belief }
+import ../story/beliefs { Belief, reasons }
 import ../story/scenes
 import ../story/script { Ground, Line }
 import ./journey { Journey }
@@ -50,6 +50,26 @@ pub fn account(journey: Journey) -> List<Passage> {
       is_sayable(journey.mind, said.because) and is_sayable(journey.mind, said.statement)
     }
   }
+
+  // A conclusion states its own belief, and gives a reason for that belief whose memories are all
+  // held. Any belief that the reason leans on was reached first, so the account has no circle.
+  spec mind = journey.mind
+  claim every passage in result {
+    if passage.conclusion is some(said) {
+      said.statement == say(mind, passage.belief.statement) and any step in 0..mind.argument.size {
+        reason = mind.argument[step]
+        said.because == say(mind, reason.because)
+          and reasons.has(reason)
+          and reason.belief == passage.belief
+          and (every memory in reason.memories { mind.memories.has(memory) })
+          and (every belief in reason.beliefs {
+            any earlier in 0..step { mind.argument[earlier].belief == belief }
+          })
+      }
+    }
+  }
+
+  claim result.map(passage => passage.belief) == journey.told
 
   journey.told.map(belief => Passage { belief, conclusion: conclusion(journey.mind, belief) })
 }

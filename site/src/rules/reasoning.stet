@@ -11,9 +11,9 @@ pub fn concludes(argument: [Reason], belief: Belief) -> Bool {
 }
 
 pub fn is_complete(reason: Reason, held: [Memory], argument: [Reason]) -> Bool {
-  claim result
-    or (any memory in reason.memories { not held.has(memory) })
-    or (any belief in reason.beliefs { not concludes(argument, belief) })
+  spec lacks_memory = any memory in reason.memories { not held.has(memory) }
+  spec lacks_belief = any belief in reason.beliefs { not concludes(argument, belief) }
+  claim result == not (lacks_memory or lacks_belief)
 
   reason.memories.all(memory => held.has(memory))
     and reason.beliefs.all(belief => concludes(argument, belief))
@@ -38,15 +38,23 @@ pub spec fn is_exhaustive(argument: [Reason], held: [Memory], reasons: [Reason])
   }
 }
 
+// No belief is concluded twice, so each has just one reason for the robot to give.
+pub spec fn is_concise(argument: [Reason]) -> Bool {
+  every later in 0..argument.size {
+    every earlier in 0..later { argument[earlier].belief != argument[later].belief }
+  }
+}
+
 // This always starts from no beliefs at all. Pruning yesterday's beliefs instead would leave a
 // circle standing, since each belief in it would still have a reason.
 pub fn argue(held: [Memory], reasons: [Reason]) -> List<Reason> {
   claim is_grounded(result, held, reasons)
   claim is_exhaustive(result, held, reasons)
+  claim is_concise(result)
 
   var argument = List<Reason>()
   loop {
-    invariant is_grounded(argument, held, reasons)
+    invariant is_grounded(argument, held, reasons) and is_concise(argument)
 
     next = reasons.find_where(
       reason => not concludes(argument, reason.belief) and is_complete(reason, held, argument)

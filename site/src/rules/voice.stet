@@ -3,7 +3,11 @@
 import ../story/names { Name }
 import ./mind { Mind }
 
-pub fn knows(mind: Mind, name: Name) -> Bool { name.sources.any(memory => mind.holds(memory)) }
+pub fn knows(mind: Mind, name: Name) -> Bool {
+  claim result == any memory in name.sources { mind.memories.has(memory) }
+
+  name.sources.any(memory => mind.holds(memory))
+}
 
 // No forgotten name occurs anywhere in the text, even inside a longer word.
 pub spec fn is_sayable(mind: Mind, text: Str) -> Bool {
@@ -16,6 +20,13 @@ pub spec fn is_sayable(mind: Mind, text: Str) -> Bool {
 
 pub fn say(mind: Mind, script: Str) -> Text {
   claim is_sayable(mind, result)
+
+  // Silence would keep that rule too, so a script with no forgotten name has to be said as it is.
+  claim if is_sayable(mind, script) { result == script }
+
+  if not Name.all.any(name => script.contains(name.spelling) and not knows(mind, name)) {
+    return script
+  }
 
   var said = "", starts_sentence = true
   for word in script.split(' ') {
