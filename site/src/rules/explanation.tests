@@ -1,5 +1,6 @@
 import ../story/memories { first_memories }
 import ./journey { Move, replay }
+import ./playthroughs { wander }
 
 test "the evidence goes down through other beliefs to the memories" {
   journey = replay([:go(:mast), :keep, :go(:tracks), :keep, :go(:overlook), :erase(:order)])
@@ -28,4 +29,21 @@ test "it blames the slope only when it believes nothing" (held: List<Memory>) {
 
 test "a robot that believes only that it chose to come says so" {
   expect motive_of(Mind([:promise, :letter])) == :resolve
+}
+
+fn rests_on(mind: Mind, belief: Belief, memory: Memory) -> Bool {
+  mind.argument.any(
+    step => step.belief == belief
+      and (step.memories.has(memory) or step.beliefs.any(lower => rests_on(mind, lower, memory)))
+  )
+}
+
+// The claims say that it cites enough, and citing everything would meet them.
+test "it cites no memory that its motive doesn't rest on" (seed: Int) {
+  for journey in wander(seed) {
+    mind = journey.mind
+    beliefs = motive_of(mind).beliefs
+    expect memories_under(mind, beliefs)
+      == mind.memories.filter(memory => beliefs.any(belief => rests_on(mind, belief, memory)))
+  }
 }

@@ -51,10 +51,12 @@ pub fn argue(held: [Memory], reasons: [Reason]) -> List<Reason> {
   claim is_grounded(result, held, reasons)
   claim is_exhaustive(result, held, reasons)
   claim is_concise(result)
+  claim terminates
 
   var argument = List<Reason>()
   loop {
     invariant is_grounded(argument, held, reasons) and is_concise(argument)
+    decreases reasons.count(reason => not concludes(argument, reason.belief))
 
     next = reasons.find_where(
       reason => not concludes(argument, reason.belief) and is_complete(reason, held, argument)
@@ -96,5 +98,31 @@ pub proof fn forgetting_adds_nothing(
 
   if from_fewer.size > 0 {
     forgetting_adds_nothing(fewer, from_fewer[..from_fewer.size - 1], more, from_more, reasons)
+  }
+}
+
+// A part of an argument that leans on no belief outside it needs only its own memories.
+pub proof fn part_stands_alone(
+  beliefs: Set<Belief>,
+  argument: [Reason],
+  held: [Memory],
+  kept: [Memory],
+  from_kept: [Reason],
+  reasons: [Reason],
+) {
+  require is_grounded(argument, held, reasons), is_exhaustive(from_kept, kept, reasons)
+  require every step in argument {
+    if beliefs.has(step.belief) {
+      (every memory in step.memories { kept.has(memory) })
+        and (every belief in step.beliefs { beliefs.has(belief) })
+    }
+  }
+
+  claim every step in argument {
+    if beliefs.has(step.belief) { concludes(from_kept, step.belief) }
+  }
+
+  if argument.size > 0 {
+    part_stands_alone(beliefs, argument[..argument.size - 1], held, kept, from_kept, reasons)
   }
 }
