@@ -91,9 +91,18 @@ fn memories_under(mind: Mind, beliefs: [Belief]) -> List<Memory> {
   cited
 }
 
-fn keepsakes(mind: Mind) -> Text {
+fn idle_memories(mind: Mind) -> List<Memory> {
+  // It never says that a memory proves nothing while one of its conclusions rests on that memory.
+  claim every memory in result {
+    mind.holds(memory) and every step in mind.argument { not step.memories.has(memory) }
+  }
+
   support = mind.complete_reasons()
-  idle = mind.memories.filter(memory => not support.any(reason => reason.memories.has(memory)))
+  mind.memories.filter(memory => not support.any(reason => reason.memories.has(memory)))
+}
+
+fn keepsakes(mind: Mind) -> Text {
+  idle = idle_memories(mind)
   match idle.size {
     0 => ""
     1 => "I also have {in_words(idle)}. It proves nothing. I kept it anyway."

@@ -47,3 +47,8 @@ test "it cites no memory that its motive doesn't rest on" (seed: Int) {
       == mind.memories.filter(memory => beliefs.any(belief => rests_on(mind, belief, memory)))
   }
 }
+
+test "a memory proves nothing if it helps only by a circle, but a spare one isn't idle" {
+  expect idle_memories(Mind([:sign, :footprints, :lantern])) == [:lantern]
+  expect idle_memories(Mind([:voice, :glove, :song, :fall])) == [:fall]
+}

@@ -37,7 +37,25 @@ pub fn Mind.believes(self, belief: Belief) -> Bool {
 
 // Every set of support that's complete, including the spare ones that the argument didn't need.
 pub fn Mind.complete_reasons(self) -> List<Reason> {
-  reasons.filter(reason => reasoning.is_complete(reason, @memories, @argument))
+  claim every reason in result {
+    reasons.has(reason)
+      and @believes(reason.belief)
+      and (every memory in reason.memories { @holds(memory) })
+      and (every belief in reason.beliefs { @believes(belief) })
+  }
+
+  // A set that leans on its own belief could never take over, so it isn't counted. Any other is.
+  claim every reason in reasons {
+    result.has(reason) == reasoning.is_complete(
+      reason,
+      @memories,
+      reasoning.argue_without(reason.belief, @memories, reasons),
+    )
+  }
+
+  claim every step in @argument { result.has(step) }
+
+  reasoning.complete_reasons(@argument, @memories, reasons)
 }
 
 pub fn Mind.is_full(self) -> Bool { @memories.size >= capacity }

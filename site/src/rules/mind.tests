@@ -21,3 +21,13 @@ test "a belief moves to its second set of support, and falls when that goes too"
   mind.erase(:song)
   expect not mind.believes(:friend)
 }
+
+test "a set that leans on its own belief isn't complete, until something else holds it up" {
+  // The lamp means home only to somebody, and this robot is somebody only because it has a home.
+  circular = Mind([:sign, :footprints, :lantern])
+  expect circular.complete_reasons().map(reason => (reason.belief, reason.memories))
+    == [(:somebody, []), (:home, [:sign, :footprints])]
+
+  named = Mind([:sign, :footprints, :lantern, :own_name, :reflection])
+  expect named.complete_reasons().any(reason => reason.memories == [:lantern])
+}

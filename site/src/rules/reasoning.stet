@@ -65,6 +65,82 @@ pub fn argue(held: [Memory], reasons: [Reason]) -> List<Reason> {
   }
 }
 
+// What would be concluded if there were no reason at all for this belief.
+pub fn argue_without(doubted: Belief, held: [Memory], reasons: [Reason]) -> List<Reason> {
+  claim is_grounded(result, held, reasons) and not concludes(result, doubted)
+  claim is_exhaustive_but_for(doubted, result, held, reasons)
+
+  argue(held, reasons.filter(reason => reason.belief != doubted))
+}
+
+pub spec fn is_exhaustive_but_for(
+  doubted: Belief,
+  argument: [Reason],
+  held: [Memory],
+  reasons: [Reason],
+) -> Bool {
+  every reason in reasons {
+    if reason.belief != doubted and is_complete(reason, held, argument) {
+      concludes(argument, reason.belief)
+    }
+  }
+}
+
+// The reasons that are complete without any help from the belief that they support.
+pub fn complete_reasons(argument: [Reason], held: [Memory], reasons: [Reason]) -> List<Reason> {
+  proved require is_grounded(argument, held, reasons), is_exhaustive(argument, held, reasons)
+  proved require is_concise(argument)
+  claim every reason in result { reasons.has(reason) and is_complete(reason, held, argument) }
+  claim every reason in reasons {
+    result.has(reason) == is_complete(reason, held, argue_without(reason.belief, held, reasons))
+  }
+
+  claim every step in argument { result.has(step) }
+
+  reasons.filter(reason => can_rely_on(reason, argument, held, reasons))
+}
+
+fn can_rely_on(reason: Reason, argument: [Reason], held: [Memory], reasons: [Reason]) -> Bool {
+  proved require is_grounded(argument, held, reasons), is_exhaustive(argument, held, reasons)
+  proved require is_concise(argument)
+  claim if argue_without(reason.belief, held, reasons) returns rest {
+    result == is_complete(reason, held, rest)
+  }
+
+  claim if argument.has(reason) { result }
+  claim if result { is_complete(reason, held, argument) }
+
+  proof {
+    if argue_without(reason.belief, held, reasons) returns rest {
+      forgetting_adds_nothing(held, rest, held, argument, reasons)
+      if argument.find(reason) is some(at) {
+        doubt_spares_earlier_steps(reason.belief, argument[..at], rest, held, reasons)
+      }
+    }
+  }
+
+  // Arguing afresh is slow, so it's left for the few sets that could be part of a circle.
+  is_complete(reason, held, argument)
+    and (reason.beliefs.is_empty()
+      or is_complete(reason, held, argue_without(reason.belief, held, reasons)))
+}
+
+proof fn doubt_spares_earlier_steps(
+  doubted: Belief,
+  earlier: [Reason],
+  rest: [Reason],
+  held: [Memory],
+  reasons: [Reason],
+) {
+  require is_grounded(earlier, held, reasons), not concludes(earlier, doubted)
+  require is_exhaustive_but_for(doubted, rest, held, reasons)
+  claim every step in earlier { concludes(rest, step.belief) }
+
+  if earlier.size > 0 {
+    doubt_spares_earlier_steps(doubted, earlier[..earlier.size - 1], rest, held, reasons)
+  }
+}
+
 // Take any group of beliefs whose every reason either lacks a memory or leans on the group itself.
 // Then none of them is believed.
 pub proof fn circles_fall(circle: [Belief], argument: [Reason], held: [Memory], reasons: [Reason]) {

@@ -1,4 +1,5 @@
 import ../story/beliefs { reasons }
+import ./playthroughs { wander }
 
 fn believed(held: [Memory]) -> List<Belief> {
   argument = argue(held, reasons)
@@ -35,4 +36,14 @@ fn can_justify(belief: Belief, held: [Memory], rules: [Reason], asking: [Belief]
 
 test "the story's beliefs match a backward search" (held: List<Memory>) {
   expect believed(held) == Belief.all.filter(belief => can_justify(belief, held, reasons, []))
+}
+
+test "the complete sets are those that a backward search accepts" (seed: Int) {
+  for journey in wander(seed) {
+    held = journey.mind.memories
+    expect journey.mind.complete_reasons() == reasons.filter(
+      reason => reason.memories.all(memory => held.has(memory))
+        and reason.beliefs.all(other => can_justify(other, held, reasons, [reason.belief]))
+    )
+  }
 }

@@ -11,7 +11,7 @@ pub data Node { key belief: Belief, row: Int, x: F64, y: F64 = 0.0 }
 
 pub type Support = memory(Memory) | belief(Belief)
 
-// A spare thread is part of a second complete set, which would take over if the first were broken.
+// A spare thread is part of a second complete set, which doesn't lean on the belief itself.
 pub data Thread { support: Support, x: F64, y: F64, to: Node, is_spare: Bool }
 
 pub fn nodes(mind: Mind) -> List<Node> {
