@@ -1,6 +1,7 @@
 // What a move would do. It's found by playing the move on a copy, so it can't disagree with the
 // game.
 import ../story/beliefs { Belief, reasons }
+import ../story/endings { Ending }
 import ../story/memories { Memory }
 import ../story/names { Name }
 import ../story/places { Place }
@@ -19,7 +20,51 @@ pub data Forecast {
   closed_ways: List<Place> = [],
 }
 
+// What really follows a move. It's for the claims, and `of` mustn't share it.
+fn played(now: Journey, move: Move) -> Journey {
+  var journey = copy now
+  _ = journey.play(move)
+  journey
+}
+
 pub fn of(now: Journey, move: Move) -> Forecast {
+  // It lists all that would be lost or gained, and nothing else.
+  spec then = played(now, move)
+  claim every belief: Belief {
+    result.lost.has(belief) == (now.mind.believes(belief) and not then.mind.believes(belief))
+      and result.gained.has(belief)
+        == (then.mind.believes(belief) and not now.mind.believes(belief))
+  }
+
+  claim every name: Name {
+    result.lost_names.has(name) == (knows(now.mind, name) and not knows(then.mind, name))
+  }
+
+  claim every subject in labels.subjects {
+    result.lost_labels.has(subject)
+      == (labels.label(now, subject) is not none and labels.label(then, subject) is none)
+  }
+
+  claim every place: Place {
+    result.closed_ways.has(place)
+      == (place.ledge == now.place.ledge + 1
+        and place.gate is some(belief)
+        and result.lost.has(belief))
+  }
+
+  // There's no undo, so an erasure never takes a choice from a player who wasn't warned.
+  claim every place: Place {
+    if move is :erase(_) and now.allows(:go(place)) and not then.allows(:go(place)) {
+      result.closed_ways.has(place)
+    }
+  }
+
+  claim every ending: Ending {
+    if move is :erase(_) and now.allows(:finish(ending)) and not then.allows(:finish(ending)) {
+      ending.gate is some(belief) and result.lost.has(belief)
+    }
+  }
+
   var next = copy now
   _ = next.play(move)
   Forecast {
@@ -30,12 +75,27 @@ pub fn of(now: Journey, move: Move) -> Forecast {
     lost_labels: labels.subjects.filter(
       subject => labels.label(now, subject) is not none and labels.label(next, subject) is none
     ),
-    closed_ways: now.ways_down()
-      .filter(place => is_open(now.mind, place.gate) and not is_open(next.mind, place.gate)),
+    closed_ways: closing(now, next.mind),
   }
 }
 
+fn closing(now: Journey, next: Mind) -> List<Place> {
+  claim every place: Place {
+    result.has(place)
+      == (place.ledge == now.place.ledge + 1
+        and place.gate is some(belief)
+        and now.mind.believes(belief)
+        and not next.believes(belief))
+  }
+
+  now.ways_down().filter(place => is_open(now.mind, place.gate) and not is_open(next, place.gate))
+}
+
 fn only_in(mind: Mind, other: Mind) -> List<Belief> {
+  claim every belief: Belief {
+    result.has(belief) == (mind.believes(belief) and not other.believes(belief))
+  }
+
   Belief.all.filter(belief => mind.believes(belief) and not other.believes(belief))
 }
 

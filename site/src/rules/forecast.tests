@@ -1,4 +1,5 @@
 import ./journey { replay }
+import ./playthroughs { wander }
 
 const hopeful: [Move; _] = [:go(:cairn), :keep, :go(:pod), :keep, :go(:overlook), :erase(:fall)]
 
@@ -31,4 +32,29 @@ test "a full mind is still told what an offer could bring" {
 test "the map fits something below until the robot has passed the sign" {
   expect fits_below(replay(hopeful), :map)
   expect not fits_below(replay(hopeful[..] + [:go(:tent)]), :map)
+}
+
+// Tries every group of the lost beliefs, for one in which each has a reason among the rest.
+fn could_prop_each_other(lost: [Belief], mind: Mind) -> Bool {
+  var groups: List<List<Belief>> = [[]]
+  for belief in lost { groups += groups.map(group => group + [belief]) }
+  groups[1..].any(
+    group => group.all(
+      belief => reasons.any(
+        reason => reason.belief == belief
+          and reason.memories.all(memory => mind.holds(memory))
+          and reason.beliefs.all(other => group.has(other) or mind.believes(other))
+      )
+    )
+  )
+}
+
+test "a circle is pointed out just when some lost beliefs could prop each other up" (seed: Int) {
+  for journey in wander(seed) {
+    for memory in journey.mind.memories {
+      forecast = of(journey, :erase(memory))
+      expect forecast.has_circle
+        == could_prop_each_other(forecast.lost, played(journey, :erase(memory)).mind)
+    }
+  }
 }

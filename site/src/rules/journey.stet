@@ -36,6 +36,8 @@ pub fn replay(moves: [Move]) -> Journey {
 pub fn Journey.route(self) -> List<Place> { @behind + [@place] }
 
 pub fn Journey.ways_down(self) -> List<Place> {
+  claim every place: Place { result.has(place) == (place.ledge == @place.ledge + 1) }
+
   Place.all.filter(place => place.ledge == @place.ledge + 1)
 }
 
