@@ -11,12 +11,35 @@ pub const subjects: List<Subject> =
 pub fn label(journey: Journey, subject: Subject) -> Text? {
   claim if result is some(text) { is_sayable(journey.mind, text) }
 
+  // A label lasts just as long as what it rests on.
+  spec mind = journey.mind
+  claim (result is not none) == match subject {
+    :robot => knows(mind, :robot) or mind.believes(:somebody)
+    :sun => mind.holds(:sunrise)
+    :planet => mind.believes(:beauty)
+    :crater => knows(mind, :crater)
+    :friend => mind.believes(:friend)
+    :place(:rim) => mind.holds(:fall) or mind.holds(:map)
+    :place(:door) => mind.believes(:home) or knows(mind, :base)
+    :place(place) => match (place.memory, place.gate) {
+      (some(memory), _) if journey.route().has(place) and journey.offer != memory =>
+        mind.holds(memory)
+      (_, some(belief)) => mind.believes(belief)
+      else => mind.holds(:map)
+    }
+  }
+
   say(journey.mind, try wording(journey, subject))
 }
 
 // What the robot calls a place: its label if it has one, and otherwise its shape.
 pub fn title(journey: Journey, place: Place) -> Text {
   claim is_sayable(journey.mind, result)
+  claim if label(journey, :place(place)) is some(text) {
+    result == text
+  } else {
+    result == place.shape()
+  }
 
   label(journey, :place(place)) else say(journey.mind, place.shape())
 }

@@ -15,8 +15,26 @@ pub fn has_ground(mind: Mind, ground: Ground) -> Bool {
   }
 }
 
+// A line is told only while what it rests on is there.
+spec fn fitting_words(mind: Mind, line: Line) -> Str {
+  match line.ground {
+    :holding(memory) if not mind.memories.has(memory) => line.otherwise
+    :believing(belief) if not mind.believes(belief) => line.otherwise
+    :knowing(name) if not knows(mind, name) => line.otherwise
+    else => line.text
+  }
+}
+
 pub fn tell(mind: Mind, lines: [Line]) -> Text {
   claim is_sayable(mind, result)
+  claim result == say(mind, script_for(mind, lines))
+
+  say(mind, script_for(mind, lines))
+}
+
+fn script_for(mind: Mind, lines: [Line]) -> Text {
+  claim result
+    == lines.map(line => fitting_words(mind, line)).filter(text => not text.is_empty()).join(" ")
 
   var script = List<Text>()
   for line in lines {
@@ -24,7 +42,7 @@ pub fn tell(mind: Mind, lines: [Line]) -> Text {
     if not text.is_empty() { script.push(text) }
   }
 
-  say(mind, script.join(" "))
+  script.join(" ")
 }
 
 pub fn scene(journey: Journey) -> Text {
