@@ -1,5 +1,8 @@
 // The story is written with its names in it. This takes out the ones that the robot has forgotten,
 // and all text that has a name in it passes through here on its way to the page.
+import ../story/beliefs { Belief }
+import ../story/endings { Ending }
+import ../story/memories { Memory }
 import ../story/names { Name }
 import ./mind { Mind }
 
@@ -48,4 +51,13 @@ fn say_word(mind: Mind, word: Str, starts_sentence: Bool) -> Text {
   var said: Text = if starts_sentence { lost.opener } else { lost.stand_in }
   if word.bytes.last() is some(mark) and mark is '.' | ',' | ':' | '?' { said.push(Ascii(mark)) }
   said
+}
+
+// The page shows these as they're written, whatever the robot holds, so they can't have a name.
+pub proof fn titles_need_no_memory(name: Name) {
+  claim every memory: Memory { not memory.title.contains(name.spelling) }
+  claim every belief: Belief { not belief.title.contains(name.spelling) }
+  claim every ending: Ending {
+    not ending.title.contains(name.spelling) and not ending.deed.contains(name.spelling)
+  }
 }
