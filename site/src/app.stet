@@ -1,4 +1,6 @@
 import ./game
+import ./scene/brush
+import ./scene/captions
 import ./views/account { Account }
 import ./views/decision { Decision }
 import ./views/keys
@@ -7,6 +9,9 @@ import ./views/slots { Slots }
 import ./views/story { Scene }
 import ./views/toolbar { Toolbar }
 import ./views/web { Web }
+
+// The canvas has no words but its captions.
+claim never uses brush.write except [captions.draw]
 
 // Each new scene is read from its top, wherever the player had scrolled to.
 task show_scene {

@@ -22,6 +22,9 @@ pub fn glow(pen: Pen, center: Point, radius: F64, color: Color, strength: F64) {
   pen.fill_rect(center.x - radius, center.y - radius, radius * 2.0, radius * 2.0)
 }
 
+// All words are painted by this, so that a claim can say which ones may be.
+pub fn write(pen: Pen, text: Str, at: Point) { pen.fill_text(text, at.x, at.y) }
+
 pub fn trace_line(pen: Pen, points: [Point]) {
   pen.begin_path()
   for point in points { pen.line_to(point.x, point.y) }

@@ -14,6 +14,10 @@ import ./terrain
 pub data Caption { subject: Subject, text: Text, is_doomed: Bool }
 
 pub fn draw(pen: Pen, camera: Camera, motion: Motion, captions: [Caption], route: [Place]) {
+  claim before brush.write(_, text, _) {
+    any caption in captions { caption.text == text }
+  }
+
   pen.save()
   pen.text_align = :center
   pen.text_baseline = :middle
@@ -92,7 +96,7 @@ fn draw_text(pen: Pen, camera: Camera, caption: Caption, spot: Point, size: F64)
   pen.round_rect(x - half_width, spot.y - size * 0.7, half_width * 2.0, size * 1.4, 4.0)
   pen.fill()
   pen.fill_style = if caption.is_doomed { "#ff8a78" } else { "#fbeeda" }
-  pen.fill_text(caption.text, x, spot.y + 0.5)
+  brush.write(pen, caption.text, Point(x, spot.y + 0.5))
 }
 
 fn draw_dust(pen: Pen, spot: Point, age: F64) {

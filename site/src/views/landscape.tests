@@ -1,6 +1,8 @@
 import test_tabs { BrowserTab, TestColor, css, wait }
 
 import ../player { carry_the_cell_down, erase, open_game, walk_and_keep, way }
+import ../scene/base
+import ../scene/camera { Camera }
 import ../scene/terrain
 import ../story/places { Place }
 
@@ -30,6 +32,34 @@ test "without the map, the mast loses its label and its color" {
   wait(3s)
   expect not has_lettering(tab, 385.0, 126.0) and color(tab, 379.0, 104.0).g < 100
   expect tab.texts(css(".choice")) == ["A thin, leaning thing", "A pile with a speck of red"]
+}
+
+// The width in pixels of the lettering in the friend's label, seen from the second ledge.
+fn friend_label_width(tab: BrowserTab) -> Int {
+  box = tab.bounding_box(css("canvas"))
+  camera = Camera(box.width, box.height, 2.0 / 9.0, 0.0)
+  aerial = base.top(camera)
+  y = aerial.y - 36.0 * camera.far_scale()
+  inked = List
+    .filled_by(140, step => step - 70)
+    .filter(offset => tab.color_at(css("canvas"), aerial.x + F64(offset), y).g > 150)
+  [first, .., last] = inked else return 0
+  last - first
+}
+
+test "the friend's label is painted with a longer word once her name has gone" {
+  set_time_limit(120s)
+  tab = open_game()
+  tab.set_reduced_motion(true)
+  walk_and_keep(tab, 2)
+  walk_and_keep(tab, 2)
+  wait(1s)
+  named = friend_label_width(tab)
+  erase(tab, "Her name")
+  wait(500ms)
+
+  // "Someone is here" is about half as long again as "Ilse is here".
+  expect named > 50 and friend_label_width(tab) > named * 5 / 4
 }
 
 test "a screen reader is told the labels that are left" {
