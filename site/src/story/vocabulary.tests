@@ -23,8 +23,11 @@ const ordinary_words = """
 const ordinary: Set<Text> = Set.of(words_of(ordinary_words))
 
 pub fn words_of(text: Str) -> List<Text> {
-  var spaced = ""
+  var spaced = "", follows_small = false
   for letter in text.chars {
+    // A page's text may run two elements together, as in "NewThe map".
+    if follows_small and letter is 'A'..='Z' { spaced.push(' ') }
+    follows_small = letter is 'a'..='z'
     is_letter = letter is 'a'..='z' | 'A'..='Z' | 'À'..='ɏ'
     spaced.push_char(if is_letter { letter } else { ' ' })
   }
@@ -43,6 +46,7 @@ pub fn names_in(text: Str) -> List<Text> {
 test names_in {
   "Marek knew which floor plate squeaks." => ["Marek"]
   "“Ilse,” I say. It was Émile's."        => ["Ilse", "Émile"]
+  "Something newIlse" => ["Ilse"]
   "HALCYON, or halcyon"                   => ["HALCYON", "halcyon"]
   "The cell goes in with a click."        => []
 }

@@ -1,0 +1,170 @@
+// Takes a robot with as few names as it can have to every place and every ending, and watches the
+// whole page for a name that it has no memory of.
+import json { Json }
+import test_tabs { BrowserTab, css, wait }
+
+import ./player { open_game }
+import ./rules/explanation
+import ./rules/journey { Journey, Move, replay }
+import ./rules/labels
+import ./rules/narration
+import ./story/endings { Ending, epilogue }
+import ./story/memories { Memory, first_memories, recollection }
+import ./story/places { Place }
+import ./story/scenes
+import ./story/vocabulary { names_in, words_of }
+
+with test_tabs
+
+table way_in(place: Place) -> List<Memory> {
+  :pod          => [:map, :sunrise]
+  :bench        => [:voice, :glove]
+  :dish or :pad => [:order, :call]
+  :tent         => [:voice, :footprints]
+  :ice          => [:voice, :own_name]
+  :geyser       => [:fall, :reflection]
+  :greenhouse   => [:footprints, :sign]
+  :rover        => [:voice, :footprints, :promise]
+  :furnace      => [:call, :window]
+  :vent         => [:voice, :footprints, :window]
+  else          => []
+}
+
+// Only the records need a memory that has a name in it.
+table way_to_end(ending: Ending) -> List<Memory> {
+  :warmth    => [:call, :cell]
+  :gift      => [:call, :window, :reflection]
+  :company   => [:voice, :footprints, :window]
+  :answer    => [:voice, :footprints]
+  :home      => [:reflection, :drawing, :lantern]
+  :view      => [:sunrise, :snow]
+  :records   => [:order, :call]
+  :stillness => []
+}
+
+fn needed_for(memory: Memory) -> List<Memory> {
+  source = Place.all.first_where(place => place.memory == memory) else return [memory]
+  way_in(source).flat_map(needed_for) + [memory]
+}
+
+// The moves that bring the robot to a ledge with those of these memories that it can get by then.
+fn descend(ledge: Int, wanted: [Memory]) -> List<Move> {
+  needed = wanted.flat_map(needed_for)
+  var moves =
+    first_memories.filter(memory => not needed.has(memory)).map(memory => Move.erase(memory))
+  for next in 1..=ledge {
+    ways = Place.all.filter(place => place.ledge == next)
+    sources = needed.filter_map(memory => ways.first_where(place => place.memory == memory))
+    if sources.first() is some(source) {
+      moves += [Move.go(source), :keep]
+    } else {
+      moves += [Move.go(ways.filter(place => place.gate is none)[0]), :let_pass]
+    }
+  }
+
+  spent = replay(moves).mind.memories.filter(memory => not wanted.has(memory))
+  moves + spent.map(memory => Move.erase(memory))
+}
+
+data SavedMoves { moves: List<Move> }
+SavedMoves is Json
+
+fn resume(tab: BrowserTab, moves: List<Move>) {
+  tab.store(:local, "descent", json.encode(SavedMoves { moves }))
+}
+
+// Most lines that have a name rest on the friend, so each tour is made with and without her.
+const companies: [List<Memory>; _] = [[], [:voice, :footprints]]
+
+// This is written out, so that it doesn't share a mistake with the table of names.
+table names_kept(slot: Str) -> List<Text> {
+  "My name"                    => ["Tuppence"]
+  "The map"                    => ["Orison", "Halcyon"]
+  "Work order" or "The ledger" => ["Corvane"]
+  "Her name"                   => ["Ilse"]
+  "The other one"              => ["Brindle"]
+  "The sign"                   => ["Halcyon"]
+  "The letter"                 => ["Tuppence", "Ilse"]
+  else                         => []
+}
+
+// The capitalized words of the page's own controls.
+const control_words = """
+  All Endings Erase Go How Its Lead Let Memories Memory New Nothing Put Room See Some Sound Start
+  What Which With
+  """
+
+fn forgotten_names(tab: BrowserTab) -> List<Text> {
+  allowed = tab.texts(css(".slot")).flat_map(slot => names_kept(slot)) + words_of(control_words)
+
+  // Only the screen has the canvas's description, and only the text has a fading sentence.
+  shown = "{tab.screen()} {tab.texts(css("main")).join(" ")}"
+  names_in(shown).filter(name => not allowed.has(name))
+}
+
+fn expect_page(tab: BrowserTab, journey: Journey, prose: Str) {
+  expect forgotten_names(tab) == []
+  expect tab.texts(css(".prose")) == [prose]
+  expect tab.texts(css(".slot")) == journey.mind.memories.map(memory => "{memory.title}")
+  expect tab.texts(css(".conclusion")) == narration.account(journey)
+    .filter_map(passage => passage.conclusion.map(said => "{said.because} {said.statement}"))
+}
+
+// Walks there, keeps what it finds, and erases that again.
+fn visit(tab: BrowserTab, place: Place, company: [Memory]) {
+  moves = descend(place.ledge - 1, way_in(place) + company)
+  resume(tab, moves)
+  var journey = replay(moves)
+  expect_page(tab, journey, narration.scene(journey))
+
+  tab.click(css(".choice span", text: labels.title(journey, place)))
+  expect journey.play(:go(place))
+  expect_page(tab, journey, narration.tell(journey.mind, [scenes.on_the_way(place.ledge)]))
+  wait(2500ms)
+  expect_page(tab, journey, narration.scene(journey))
+
+  memory = place.memory else return
+  tab.click("Keep it")
+  expect journey.play(:keep)
+  tab.click(css(".slot", text: memory.title))
+  expect_page(tab, journey, narration.scene(journey))
+  expect tab.texts(css(".decision .recollection")) == [recollection(memory)]
+
+  tab.click("Erase it")
+  expect journey.play(:erase(memory))
+  expect_page(tab, journey, narration.scene(journey))
+}
+
+test "no place shows a forgotten name, on the way there or after an erasure" {
+  set_time_limit(300s)
+  tab = open_game()
+  for place in Place.all[1..] {
+    for company in companies { visit(tab, place, company) }
+  }
+}
+
+test "no ending shows a forgotten name" {
+  set_time_limit(120s)
+  tab = open_game()
+  for ending in Ending.all {
+    for company in companies {
+      moves = descend(Place.door.ledge, way_to_end(ending) + company)
+      resume(tab, moves)
+      journey = replay(moves)
+      expect_page(tab, journey, narration.scene(journey))
+      tab.click(css(".choice span", text: ending.deed))
+      expect_page(tab, journey, narration.tell(journey.mind, epilogue(ending)))
+      expect tab.texts(css("h2")) == [ending.title]
+      said = explanation.explain(journey)
+      expect tab.texts(css(".explanation p"))
+        == [said.greeting, said.answer, "{said.evidence} {said.remainder}".trim()]
+    }
+  }
+}
+
+test "the walk to the rover calls to someone, once her name has gone" {
+  tab = open_game()
+  resume(tab, descend(6, way_in(:rover)))
+  tab.click(css(".choice span", text: "Her rover"))
+  expect tab.texts(css(".prose")) == ["Hold on, someone."]
+}
