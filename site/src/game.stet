@@ -41,12 +41,17 @@ pub live forecast = match (@selected, @hovered) {
 pub fn play(move: Move) {
   if @is_walking or not @journey.allows(move) { return }
   before = copy @journey
-  @save.change(it => {
+  seen = copy @save.value.moves
+  is_played = @save.change(it => {
+    // A tab can miss another's moves. Its player then chose by a warning that's no longer true.
+    if it.moves != seen { return false }
     it.moves.push(move)
     if move is :finish(ending) and not it.endings.has(ending) { it.endings.push(ending) }
+    true
   })
 
   settle()
+  if not is_played { return }
   sound.accompany(before, @journey)
   if move is :go(_) { walk() }
 }

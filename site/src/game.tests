@@ -47,6 +47,22 @@ test "two tabs share one descent, and an offer can't be traded for twice" {
   expect second.texts(css(".slot")) == first.texts(css(".slot"))
 }
 
+test "a tab that missed a move doesn't erase on the strength of its old warning" {
+  tab = open_game()
+  walk_and_keep(tab, 2)
+  walk_and_keep(tab, 2)
+  tab.click("Two tracks")
+  expect tab.has_text(css(".consequences"), "No belief would fall.")
+
+  // Another tab erases the glove while this one is frozen, so the friend now rests on the tracks.
+  newer = json.encode(Save { moves: [:go(:cairn), :keep, :go(:tracks), :keep, :erase(:glove)] })
+  tab.store(:local, "descent", newer, is_heard: false)
+  tab.click("Erase it")
+  expect tab.stored(:local, "descent") == newer
+  tab.click("Two tracks")
+  expect tab.has_text(css(".consequences"), "I would stop believing “I have a friend”.")
+}
+
 test "a forged save can't overfill the mind or jump to the door" {
   tab = open_game()
   moves: List<Move> = [:go(:mast), :keep, :go(:pod), :keep, :go(:gully), :keep, :go(:door)]
@@ -63,6 +79,8 @@ test "the game can be played over a broken save, or with no room to save" {
   tab.set_storage_full(true)
   walk_and_keep(tab, 1)
   expect tab.count(css(".slot")) == 8
+  erase(tab, "The fall")
+  expect tab.count(css(".slot")) == 7
 }
 
 test "an ending joins those found before, and they outlast a new descent" {
