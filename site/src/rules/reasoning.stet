@@ -55,6 +55,7 @@ pub fn argue(held: [Memory], reasons: [Reason]) -> List<Reason> {
 
   var argument = List<Reason>()
   loop {
+    // A step is added only for a new belief, and only once all of its support is there.
     invariant is_grounded(argument, held, reasons) and is_concise(argument)
     decreases reasons.count(reason => not concludes(argument, reason.belief))
 

@@ -33,6 +33,7 @@ pub fn say(mind: Mind, script: Str) -> Text {
 
   var said = "", starts_sentence = true
   for word in script.split(' ') {
+    // No name has a space in it, so joining two words can't make one.
     invariant is_sayable(mind, said)
 
     next = say_word(mind, word, starts_sentence)
