@@ -46,7 +46,7 @@ pub fn names_in(text: Str) -> List<Text> {
 test names_in {
   "Marek knew which floor plate squeaks." => ["Marek"]
   "“Ilse,” I say. It was Émile's."        => ["Ilse", "Émile"]
-  "Something newIlse" => ["Ilse"]
+  "Something newIlse"                     => ["Ilse"]
   "HALCYON, or halcyon"                   => ["HALCYON", "halcyon"]
   "The cell goes in with a click."        => []
 }
