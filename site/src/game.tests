@@ -1,6 +1,6 @@
 import test_tabs { css, wait }
 
-import ./player { erase, open_game, walk_and_keep, way }
+import ./player { erase, open_game, to_the_door, walk_and_keep, way }
 import ./story/places { Place }
 
 with test_tabs
@@ -61,6 +61,16 @@ test "a tab that missed a move doesn't erase on the strength of its old warning"
   expect tab.stored(:local, "descent") == newer
   tab.click("Two tracks")
   expect tab.has_text(css(".consequences"), "I would stop believing “I have a friend”.")
+}
+
+test "going down again in a tab that was left at an ending doesn't wipe a newer descent" {
+  tab = open_game()
+  tab.store(:local, "descent", json.encode(Save { moves: to_the_door + [:finish(:warmth)] }))
+  newer = json.encode(Save { moves: [:go(:mast), :keep] })
+  tab.store(:local, "descent", newer, is_heard: false)
+  tab.click("Go down again")
+  expect tab.stored(:local, "descent") == newer
+  expect tab.texts(css("h2")) == ["Relay mast"]
 }
 
 test "a forged save can't overfill the mind or jump to the door" {

@@ -1,6 +1,8 @@
 // The things that a player does, for the page's tests to share.
 import test_tabs { BrowserTab, css, open_tab, wait }
 
+import ./rules/journey { Move }
+
 pub fn open_game() -> BrowserTab {
   tab = open_tab("/")
   tab.set_frame_rate(2)
@@ -42,3 +44,10 @@ pub fn carry_the_cell_down(tab: BrowserTab) {
   walk_and_trade(tab, 2, "A drawing")
   walk(tab, 1)
 }
+
+// It arrives with a voice, both names, the cell, the window, its face, the frost and the lamp.
+pub const to_the_door: List<Move> = [
+  :go(:cairn), :keep, :go(:pod), :keep, :go(:overlook), :erase(:fall), :go(:tent), :erase(:order),
+  :go(:ice), :erase(:sunrise), :go(:panels), :erase(:map), :go(:crates), :let_pass, :go(:lamp),
+  :erase(:promise), :go(:door),
+]
