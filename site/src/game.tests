@@ -73,6 +73,41 @@ test "going down again in a tab that was left at an ending doesn't wipe a newer 
   expect tab.texts(css("h2")) == ["Relay mast"]
 }
 
+// Every kind of decision is among these, with an opened memory as the last.
+const decisions: List<(List<Move>, Bool)> = [
+  (to_the_door[..1], false),
+  (to_the_door[..2], false),
+  (to_the_door, false),
+  (to_the_door + [:finish(:warmth)], false),
+  (to_the_door[..5], true),
+]
+
+test "no button in a tab that has missed a move changes the save" {
+  set_time_limit(300s)
+  tab = open_game()
+  newer = json.encode(Save { moves: [:go(:mast), :keep], endings: [:view] })
+  for (moves, opens_memory) in decisions {
+    var pressed = 0
+    loop {
+      tab.store(:local, "descent", json.encode(Save {}))
+      tab.store(:local, "descent", json.encode(Save { moves }))
+      if opens_memory { tab.press("1") }
+      buttons = tab.texts(css(".choice span, .decision footer button")) + ["Start over"]
+      button = buttons.get(pressed) else break
+      tab.store(:local, "descent", newer, is_heard: false)
+      tab.press_in(
+        if button == "Start over" { button } else { css(".decision button", showing: button) },
+        "enter",
+      )
+      if button == "Start over" { tab.click("Go back") }
+      expect (button, tab.stored(:local, "descent")) == (button, some(newer))
+      pressed += 1
+    }
+
+    expect pressed >= 2
+  }
+}
+
 test "a forged save can't overfill the mind or jump to the door" {
   tab = open_game()
   moves: List<Move> = [:go(:mast), :keep, :go(:pod), :keep, :go(:gully), :keep, :go(:door)]
