@@ -41,24 +41,29 @@ pub live forecast = match (@selected, @hovered) {
 pub fn play(move: Move) {
   if @is_walking or not @journey.allows(move) { return }
   before = copy @journey
-  seen = copy @save.value.moves
-  is_played = @save.change(it => {
-    // A tab can miss another's moves. Its player then chose by a warning that's no longer true.
-    if it.moves != seen { return false }
-    it.moves.push(move)
-    if move is :finish(ending) and not it.endings.has(ending) { it.endings.push(ending) }
-    true
-  })
-
-  settle()
-  if not is_played { return }
+  if not save_moves(@save.value.moves + [move]) { return }
   sound.accompany(before, @journey)
   if move is :go(_) { walk() }
 }
 
-pub fn start_over() {
-  @save.change(it => it.moves.clear())
+pub fn start_over() { _ = save_moves([]) }
+
+// A tab can miss another's moves, and its player then chose by a game that's no longer there. In
+// that case this only catches up, and returns false.
+fn save_moves(moves: List<Move>) -> Bool {
+  seen = copy @save.value.moves
+  is_saved = @save.change(it => {
+    if it.moves != seen { return false }
+    it.moves = copy moves
+    if moves.last() is some(:finish(ending)) and not it.endings.has(ending) {
+      it.endings.push(ending)
+    }
+
+    true
+  })
+
   settle()
+  is_saved
 }
 
 action walk() {
