@@ -1,4 +1,5 @@
 // The things that a player does, for the page's tests to share.
+import json { Json }
 import test_tabs { BrowserTab, css, open_tab, wait }
 
 import ./rules/journey { Move }
@@ -7,6 +8,13 @@ pub fn open_game() -> BrowserTab {
   tab = open_tab("/")
   tab.set_frame_rate(2)
   tab
+}
+
+data SavedMoves { moves: List<Move> }
+SavedMoves is Json
+
+pub fn resume(tab: BrowserTab, moves: List<Move>) {
+  tab.store(:local, "descent", json.encode(SavedMoves { moves }))
 }
 
 // Ways are counted from 1, from the top of the list.

@@ -1,9 +1,8 @@
 // Takes a robot with as few names as it can have to every place and every ending, and watches the
 // whole page for a name that it has no memory of.
-import json { Json }
 import test_tabs { BrowserTab, css, wait }
 
-import ./player { open_game }
+import ./player { open_game, resume }
 import ./rules/explanation
 import ./rules/journey { Journey, Move, replay }
 import ./rules/labels
@@ -64,13 +63,6 @@ fn descend(ledge: Int, wanted: [Memory]) -> List<Move> {
 
   spent = replay(moves).mind.memories.filter(memory => not wanted.has(memory))
   moves + spent.map(memory => Move.erase(memory))
-}
-
-data SavedMoves { moves: List<Move> }
-SavedMoves is Json
-
-fn resume(tab: BrowserTab, moves: List<Move>) {
-  tab.store(:local, "descent", json.encode(SavedMoves { moves }))
 }
 
 // Most lines that have a name rest on the friend, so each tour is made with and without her.

@@ -1,6 +1,6 @@
 import test_tabs { BrowserTab, TestColor, css, wait }
 
-import ../player { carry_the_cell_down, erase, open_game, walk_and_keep, way }
+import ../player { carry_the_cell_down, erase, open_game, resume, to_the_door, walk_and_keep, way }
 import ../scene/base
 import ../scene/camera { Camera }
 import ../scene/terrain
@@ -114,6 +114,15 @@ test "a click on a landmark goes there, but not past an offer or by a closed way
   expect tab.is_visible("230 m below the rim")
   click_canvas(tab, 485.0, 185.0)
   expect tab.texts(css("h2")) == ["Dust flats"]
+}
+
+test "on a phone, the end of the uplink's label leads to the uplink" {
+  tab = open_game()
+  tab.resize(390, 800)
+  resume(tab, to_the_door[..6])
+  wait(1s)
+  click_canvas(tab, 470.0, 136.0)
+  expect tab.texts(css("h2")) == ["Corvane uplink"]
 }
 
 test "the overview pulls back from the mast, and returns to it" {
