@@ -1,5 +1,5 @@
 // Takes a robot with as few names as it can have to every place and every ending, and watches the
-// whole page for a name that it has no memory of.
+// whole page for a name that it has no memory of. Another tour takes every way by its picture.
 import test_tabs { BrowserTab, css, wait }
 
 import ./player { open_game, resume }
@@ -7,6 +7,10 @@ import ./rules/explanation
 import ./rules/journey { Journey, Move, replay }
 import ./rules/labels
 import ./rules/narration
+import ./scene/camera { Camera }
+import ./scene/geometry { Point }
+import ./scene/landmarks
+import ./scene/terrain
 import ./story/endings { Ending, epilogue }
 import ./story/memories { Memory, first_memories, recollection }
 import ./story/places { Place }
@@ -159,4 +163,54 @@ test "the walk to the rover calls to someone, once her name has gone" {
   resume(tab, descend(6, way_in(:rover)))
   tab.click(css(".choice span", text: "Her rover"))
   expect tab.texts(css(".prose")) == ["Hold on, someone."]
+}
+
+// Each part's outline starts on the landmark, as in "M-14 -38L…". This is the farthest such point.
+fn extremity(place: Place) -> Point {
+  starts = landmarks.parts(place).filter_map(((_, outline)) => {
+    end = try outline.bytes[1..].find_where(letter => letter is 'A'..='z')
+    (x, y) = outline[1..end + 1].cut(' ')
+    (try x.to_int(), try (try y).to_int())
+  })
+
+  (across, down) = starts.max_by(((x, y)) => x * x + y * y) else panic("a landmark has an outline")
+  Point(F64(across), F64(down))
+}
+
+// Spots on a landmark, and near both ends of its label, whose letters are 11.5 pixels on a phone.
+fn spots_on(camera: Camera, place: Place, label: Text?) -> List<Point> {
+  site = terrain.site(place)
+  tip = camera.to_screen(site) + extremity(place) * camera.figure_scale()
+  text = label else return [tip]
+  middle = camera.to_screen(site + if place == :door { Point(80.0, 14.0) } else { Point(6.0, 8.0) })
+  reach = 2.5 * F64(text.size)
+  [tip, middle + Point(-reach, 12.0), middle + Point(reach, 12.0)]
+}
+
+test "on a phone, each landmark and its label lead to their own place" {
+  set_time_limit(300s)
+  is_overview = each(false, true)
+  tab = open_game()
+  tab.resize(390, 800)
+  tab.set_reduced_motion(true)
+  if is_overview { tab.press("m") }
+  box = tab.bounding_box(css("canvas"))
+  var strays = List<Text>()
+  for place in Place.all[1..] {
+    moves = descend(place.ledge - 1, way_in(place) + [:map])
+    journey = replay(moves)
+    depth = F64(place.ledge - 1) / 9.0
+    camera = Camera(box.width, box.height, depth, if is_overview { 1.0 } else { 0.0 })
+    label = if is_overview { none } else { labels.label(journey, :place(place)) }
+    for spot in spots_on(camera, place, label) {
+      resume(tab, moves)
+      wait(500ms)
+      tab.point_at(css("canvas"), spot.x, spot.y)
+      tab.pointer_down()
+      tab.pointer_up()
+      if tab.texts(css("h2")) != [labels.title(journey, place)] { strays.push(place.name) }
+    }
+  }
+
+  expect strays == []
 }
