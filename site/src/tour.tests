@@ -180,7 +180,13 @@ fn extremity(place: Place) -> Point {
 // Spots on a landmark, and near both ends of its label, whose letters are 11.5 pixels on a phone.
 fn spots_on(camera: Camera, place: Place, label: Text?) -> List<Point> {
   site = terrain.site(place)
-  tip = camera.to_screen(site) + extremity(place) * camera.figure_scale()
+  scale = if place == :door { camera.scale } else { camera.figure_scale() }
+
+  // A click comes in whole pixels, so one that's aimed at the very edge may land outside it.
+  inward = Point(0.0, -20.0) - extremity(place)
+  tip = camera.to_screen(site)
+    + extremity(place) * scale
+    + inward * (1.0 / inward.x.hypot(inward.y))
   text = label else return [tip]
   middle = camera.to_screen(site + if place == :door { Point(80.0, 14.0) } else { Point(6.0, 8.0) })
   reach = 2.5 * F64(text.size)
@@ -200,12 +206,13 @@ test "on a phone, each landmark and its label lead to their own place" {
     moves = descend(place.ledge - 1, way_in(place) + [:map])
     journey = replay(moves)
     depth = F64(place.ledge - 1) / 9.0
-    camera = Camera(box.width, box.height, depth, if is_overview { 1.0 } else { 0.0 })
+    camera =
+      Camera(box.width.round(), box.height.round(), depth, if is_overview { 1.0 } else { 0.0 })
     label = if is_overview { none } else { labels.label(journey, :place(place)) }
     for spot in spots_on(camera, place, label) {
       resume(tab, moves)
       wait(500ms)
-      tab.point_at(css("canvas"), spot.x, spot.y)
+      tab.point_at(css("canvas"), spot.x.round(), spot.y.round())
       tab.pointer_down()
       tab.pointer_up()
       if tab.texts(css("h2")) != [labels.title(journey, place)] { strays.push(place.name) }

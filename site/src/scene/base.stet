@@ -5,7 +5,7 @@ import ./brush { Pen }
 import ./camera { Camera }
 import ./figure { Part }
 import ./finale { Finale }
-import ./geometry { Color, Point, mix }
+import ./geometry { Area, Color, Point, mix }
 import ./landmarks
 import ./terrain
 
@@ -46,6 +46,11 @@ fn placement(camera: Camera) -> (Point, F64) {
 pub fn top(camera: Camera) -> Point {
   (foot, scale) = placement(camera)
   foot + Point(150.0, -152.0) * scale
+}
+
+pub fn area(camera: Camera) -> Area {
+  (foot, scale) = placement(camera)
+  landmarks.area(:door, foot, scale)
 }
 
 pub fn draw(pen: Pen, camera: Camera, clarity: F64, finale: Finale) {

@@ -1,7 +1,6 @@
 // Which part of the world the canvas shows.
 import ./geometry { Point, ease, mix }
 import ./terrain
-import ../story/places { Place }
 
 // This much of the world always fits, which is enough for one ledge and the next.
 const least_width = 760.0
@@ -45,11 +44,3 @@ pub fn Camera.far_scale(self) -> F64 { min(@width / least_width, @height / least
 
 // In the overview, figures are drawn larger than life, or they'd be specks.
 pub fn Camera.figure_scale(self) -> F64 { max(@scale, 0.32 * @far_scale()) }
-
-// Which of these places is drawn at this spot on the canvas, counting its label.
-pub fn Camera.place_at(self, spot: Point, choices: [Place]) -> Place? {
-  choices.first_where(place => {
-    offset = (spot - @to_screen(terrain.site(place))) / @scale
-    offset.x.abs() < 58.0 and (if place.lane == :far { -105.0 } else { -62.0 }) < offset.y < 34.0
-  })
-}

@@ -7,17 +7,19 @@ import ./backdrop
 import ./base
 import ./brush { Pen }
 import ./camera { Camera }
-import ./geometry { Point, ease, scatter }
+import ./geometry { Area, Point, ease, scatter }
 import ./motion { Motion }
 import ./terrain
 
 pub data Caption { subject: Subject, text: Text, is_doomed: Bool }
 
-pub fn draw(pen: Pen, camera: Camera, motion: Motion, captions: [Caption], route: [Place]) {
+// Returns the area that each caption covers.
+pub fn draw(pen: Pen, camera: Camera, motion: Motion, captions: [Caption], route: [Place]) -> Map<Subject, Area> {
   claim before brush.write(_, text, _) {
     any caption in captions { caption.text == text }
   }
 
+  var areas = Map<Subject, Area>()
   pen.save()
   pen.text_align = :center
   pen.text_baseline = :middle
@@ -33,13 +35,14 @@ pub fn draw(pen: Pen, camera: Camera, motion: Motion, captions: [Caption], route
 
     pen.global_alpha = motion.clarity(subject)
     if captions.first_where(caption => caption.subject == subject) is some(caption) {
-      draw_text(pen, camera, caption, spot, size)
+      areas[subject] = draw_text(pen, camera, caption, spot, size)
     } else if motion.clarity(subject) > 0.0 {
       draw_dust(pen, spot, 1.0 - motion.clarity(subject))
     }
   }
 
   pen.restore()
+  areas
 }
 
 // In the overview, only the places on the robot's route are labeled. Each hangs from a pin, which
@@ -88,7 +91,7 @@ fn beside_base(camera: Camera, motion: Motion, gap: Point) -> Point {
     + (under - over) * ease(camera.depth, from: 7.0 / 9.0, to: 8.0 / 9.0) * (1.0 - motion.overview)
 }
 
-fn draw_text(pen: Pen, camera: Camera, caption: Caption, spot: Point, size: F64) {
+fn draw_text(pen: Pen, camera: Camera, caption: Caption, spot: Point, size: F64) -> Area {
   half_width = pen.measure_text(caption.text).width / 2.0 + size * 0.5
   x = max(min(spot.x, camera.width - half_width - 4.0), half_width + 4.0)
   pen.fill_style = "rgb(10 13 26 / 0.55)"
@@ -97,6 +100,7 @@ fn draw_text(pen: Pen, camera: Camera, caption: Caption, spot: Point, size: F64)
   pen.fill()
   pen.fill_style = if caption.is_doomed { "#ff8a78" } else { "#fbeeda" }
   brush.write(pen, caption.text, Point(x, spot.y + 0.5))
+  Area { from: Point(x - half_width, spot.y - size * 0.7), to: Point(x + half_width, spot.y + size * 0.7) }
 }
 
 fn draw_dust(pen: Pen, spot: Point, age: F64) {

@@ -4,6 +4,14 @@ pub Point is vector
 
 pub fn Point.new(x: F64, y: F64) -> Point { Point { x, y } }
 
+// A rectangle, from its top left corner to its bottom right.
+pub data Area { from: Point, to: Point }
+
+// This is 0 for a spot that's inside.
+pub fn Area.distance(self, spot: Point) -> F64 {
+  (spot.x - min(max(spot.x, @from.x), @to.x)).hypot(spot.y - min(max(spot.y, @from.y), @to.y))
+}
+
 pub data Color { red: F64, green: F64, blue: F64 }
 pub Color is vector
 

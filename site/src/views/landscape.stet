@@ -9,12 +9,13 @@ import ../scene/captions { Caption }
 import ../scene/geometry { Point }
 import ../scene/motion { Motion }
 import ../scene/picture
+import ../scene/targets { Targets }
 import ../story/places { Place }
 
 pub var shows_overview = false
 
-// The camera of the latest frame, by which a click is matched to a place.
-var last_camera: Camera? = none
+// Where things were in the latest frame, by which a click is matched to a place.
+var painted: Targets? = none
 var pointed: Place? = none
 
 live can_go = @pointed is some(place) and game.journey.allows(:go(place))
@@ -46,7 +47,7 @@ pub fn toggle_overview() { @shows_overview = not @shows_overview }
 pub fn point_to(place: Place?) { @pointed = place }
 
 fn way_under(event: PointerEvent) -> Place? {
-  (try @last_camera).place_at(Point(event.x, event.y), game.journey.ways_down())
+  (try @painted).place_at(Point(event.x, event.y), game.journey.ways_down())
 }
 
 pub view Landscape() {
@@ -77,8 +78,8 @@ fn animate(canvas: HTMLCanvasElement) {
     (width, height) = fit(canvas, pen)
     camera = Camera(width, height, motion.depth(), motion.overview)
     picture.draw(pen, camera, game.journey, motion, @pointed)
-    captions.draw(pen, camera, motion, @labeled, game.journey.route())
-    @last_camera = camera
+    areas = captions.draw(pen, camera, motion, @labeled, game.journey.route())
+    @painted = Targets { camera, captions: areas }
   }
 }
 
