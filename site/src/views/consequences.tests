@@ -1,6 +1,6 @@
 import test_tabs { css, wait }
 
-import ../player { open_game, walk, walk_and_keep, walk_and_trade }
+import ../player { open_game, resume, to_the_door, walk, walk_and_keep, walk_and_trade }
 
 with test_tabs
 
@@ -43,4 +43,17 @@ test "a circle is pointed out, and falls" {
   wait(4s)
   expect tab.texts(css(".conclusion strong"))
     == ["I know the way.", "I was sent.", "I am somebody.", "I have a friend below."]
+}
+
+test "at the door, the warning names the deeds that would go" {
+  tab = open_game()
+  resume(tab, to_the_door)
+  tab.click("Frost")
+  expect tab.texts(css(".consequences li")) == [
+    "I would stop believing “The base is freezing”, “I can bring heat”, “My own cell fits”.",
+    "I would no longer think of “Fit the spare cell” or “Open my chest”.",
+  ]
+  tab.click("Erase it")
+  expect tab.texts(css(".choice span"))
+    == ["Knock three times", "Call out", "Wipe my treads", "Wait by the door"]
 }
