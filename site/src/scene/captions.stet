@@ -14,7 +14,13 @@ import ./terrain
 pub data Caption { subject: Subject, text: Text, is_doomed: Bool }
 
 // Returns the area that each caption covers.
-pub fn draw(pen: Pen, camera: Camera, motion: Motion, captions: [Caption], route: [Place]) -> Map<Subject, Area> {
+pub fn draw(
+  pen: Pen,
+  camera: Camera,
+  motion: Motion,
+  captions: [Caption],
+  route: [Place],
+) -> Map<Subject, Area> {
   claim before brush.write(_, text, _) {
     any caption in captions { caption.text == text }
   }
@@ -100,7 +106,10 @@ fn draw_text(pen: Pen, camera: Camera, caption: Caption, spot: Point, size: F64)
   pen.fill()
   pen.fill_style = if caption.is_doomed { "#ff8a78" } else { "#fbeeda" }
   brush.write(pen, caption.text, Point(x, spot.y + 0.5))
-  Area { from: Point(x - half_width, spot.y - size * 0.7), to: Point(x + half_width, spot.y + size * 0.7) }
+  Area {
+    from: Point(x - half_width, spot.y - size * 0.7),
+    to: Point(x + half_width, spot.y + size * 0.7),
+  }
 }
 
 fn draw_dust(pen: Pen, spot: Point, age: F64) {

@@ -11,29 +11,29 @@ pub fn area(place: Place, foot: Point, scale: F64) -> Area {
 
 // Its left edge, its right edge and its height.
 table extent(place: Place) -> (F64, F64, F64) {
-  :rim => (-150.0, 28.0, 66.0)
-  :mast => (-38.0, 52.0, 109.0)
-  :cairn => (-24.0, 25.0, 64.0)
-  :pod => (-32.0, 62.0, 53.0)
-  :tracks => (-52.0, 58.0, 34.0)
-  :bench => (-34.0, 45.0, 40.0)
-  :overlook => (-39.0, 54.0, 50.0)
-  :gully => (-42.0, 58.0, 44.0)
-  :dish => (-42.0, 40.0, 102.0)
-  :signpost => (-20.0, 34.0, 60.0)
-  :tent => (-38.0, 56.0, 48.0)
-  :pipeline => (-40.0, 90.0, 45.0)
-  :ice => (-34.0, 46.0, 62.0)
-  :geyser => (-36.0, 40.0, 170.0)
-  :panels => (-42.0, 71.0, 43.0)
+  :rim        => (-150.0, 28.0, 66.0)
+  :mast       => (-38.0, 52.0, 109.0)
+  :cairn      => (-24.0, 25.0, 64.0)
+  :pod        => (-32.0, 62.0, 53.0)
+  :tracks     => (-52.0, 58.0, 34.0)
+  :bench      => (-34.0, 45.0, 40.0)
+  :overlook   => (-39.0, 54.0, 50.0)
+  :gully      => (-42.0, 58.0, 44.0)
+  :dish       => (-42.0, 40.0, 102.0)
+  :signpost   => (-20.0, 34.0, 60.0)
+  :tent       => (-38.0, 56.0, 48.0)
+  :pipeline   => (-40.0, 90.0, 45.0)
+  :ice        => (-34.0, 46.0, 62.0)
+  :geyser     => (-36.0, 40.0, 170.0)
+  :panels     => (-42.0, 71.0, 43.0)
   :greenhouse => (-43.0, 55.0, 54.0)
-  :pad => (-44.0, 58.0, 106.0)
-  :crates => (-36.0, 55.0, 51.0)
-  :rover => (-38.0, 46.0, 44.0)
-  :furnace => (-38.0, 70.0, 96.0)
-  :lamp => (-15.0, 20.0, 54.0)
-  :vent => (-40.0, 29.0, 58.0)
-  :door => (-36.0, 318.0, 150.0)
+  :pad        => (-44.0, 58.0, 106.0)
+  :crates     => (-36.0, 55.0, 51.0)
+  :rover      => (-38.0, 46.0, 44.0)
+  :furnace    => (-38.0, 70.0, 96.0)
+  :lamp       => (-15.0, 20.0, 54.0)
+  :vent       => (-40.0, 29.0, 58.0)
+  :door       => (-36.0, 318.0, 150.0)
 }
 
 pub table parts(place: Place) -> List<Part> {
