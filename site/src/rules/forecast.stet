@@ -18,6 +18,7 @@ pub data Forecast {
   lost_names: List<Name> = [],
   lost_labels: List<Subject> = [],
   closed_ways: List<Place> = [],
+  closed_endings: List<Ending> = [],
 }
 
 // What really follows a move. It's for the claims, and `of` mustn't share it.
@@ -60,8 +61,9 @@ pub fn of(now: Journey, move: Move) -> Forecast {
   }
 
   claim every ending: Ending {
-    if move is :erase(_) and now.allows(:finish(ending)) and not then.allows(:finish(ending)) {
-      ending.gate is some(belief) and result.lost.has(belief)
+    if move is :erase(_) {
+      result.closed_endings.has(ending)
+        == (now.allows(:finish(ending)) and not then.allows(:finish(ending)))
     }
   }
 
