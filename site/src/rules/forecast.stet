@@ -78,6 +78,9 @@ pub fn of(now: Journey, move: Move) -> Forecast {
       subject => labels.label(now, subject) is not none and labels.label(next, subject) is none
     ),
     closed_ways: closing(now, next.mind),
+    closed_endings: Ending.all.filter(
+      ending => now.allows(:finish(ending)) and not next.allows(:finish(ending))
+    ),
   }
 }
 

@@ -28,6 +28,11 @@ pub view Consequences(memory: Memory) {
     for place in @ahead.closed_ways {
       <li class="loss">"The way to “{labels.title(game.journey, place)}” would close."</li>
     }
+    if not @ahead.closed_endings.is_empty() {
+      <li class="loss">
+        "I would no longer think of {@ahead.closed_endings.map(ending => "“{ending.deed}”").join(" or ")}."
+      </li>
+    }
     if not @ahead.gained.is_empty() {
       <li class="gain">"I would come to believe {quoted(@ahead.gained)}."</li>
     }
