@@ -34,6 +34,16 @@ test "without the map, the mast loses its label and its color" {
   expect tab.texts(css(".choice")) == ["A thin, leaning thing", "A pile with a speck of red"]
 }
 
+test "pointing at the fall turns “Where I fell” red, though the map would still label the rim" {
+  tab = open_game()
+  wait(3s)
+  expect has_lettering(tab, -15.0, 21.0)
+  tab.hover("The fall")
+  wait(1s)
+  expect not has_lettering(tab, -15.0, 21.0)
+  expect List.filled_by(16, step => color(tab, F64(step - 15), 21.0)).any(pixel => pixel.r > 200)
+}
+
 // The width in pixels of the lettering in the friend's label, seen from the second ledge.
 fn friend_label_width(tab: BrowserTab) -> Int {
   box = tab.bounding_box(css("canvas"))
