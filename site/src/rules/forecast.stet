@@ -41,9 +41,15 @@ pub fn of(now: Journey, move: Move) -> Forecast {
     result.lost_names.has(name) == (knows(now.mind, name) and not knows(then.mind, name))
   }
 
+  // A label is lost even if a lesser one takes its place, but not if it's just the offer that
+  // rewords it.
+  spec without_offer = played(played(now, :let_pass), move)
   claim every subject in labels.subjects {
+    (words, later) = (labels.label(now, subject), labels.label(then, subject))
     result.lost_labels.has(subject)
-      == (labels.label(now, subject) is not none and labels.label(then, subject) is none)
+      == (words is not none
+        and later != words
+        and (later is none or labels.label(without_offer, subject) != words))
   }
 
   claim every place: Place {

@@ -29,6 +29,11 @@ pub fn label(journey: Journey, subject: Subject) -> Text? {
     }
   }
 
+  // Where a thing has two labels, the better one rests on more.
+  claim if subject == :robot { (result == "Tuppence") == knows(mind, :robot) }
+  claim if subject == :place(:rim) { (result == "Where I fell") == mind.holds(:fall) }
+  claim if subject == :place(:door) { (result == "Home") == mind.believes(:home) }
+
   say(journey.mind, try wording(journey, subject))
 }
 
