@@ -73,21 +73,29 @@ pub fn of(now: Journey, move: Move) -> Forecast {
     }
   }
 
-  var next = copy now
+  var next = copy now, passed_up = copy now
   _ = next.play(move)
+  _ = passed_up.play(:let_pass)
+  _ = passed_up.play(move)
   Forecast {
     gained: only_in(next.mind, now.mind),
     lost: only_in(now.mind, next.mind),
     has_circle: leaves_circle(now.mind, next.mind),
     lost_names: Name.all.filter(name => knows(now.mind, name) and not knows(next.mind, name)),
-    lost_labels: labels.subjects.filter(
-      subject => labels.label(now, subject) is not none and labels.label(next, subject) is none
-    ),
+    lost_labels: fading(now, next, passed_up),
     closed_ways: closing(now, next.mind),
     closed_endings: Ending.all.filter(
       ending => now.allows(:finish(ending)) and not next.allows(:finish(ending))
     ),
   }
+}
+
+fn fading(now: Journey, next: Journey, passed_up: Journey) -> List<Subject> {
+  labels.subjects.filter(subject => {
+    words = labels.label(now, subject) else return false
+    later = labels.label(next, subject) else return true
+    later != words and labels.label(passed_up, subject) != words
+  })
 }
 
 fn closing(now: Journey, next: Mind) -> List<Place> {

@@ -24,6 +24,14 @@ test "an offer can take over from the memory that it replaces" {
   expect of(replay([:go(:cairn), :keep, :go(:bench)]), :erase(:voice)).lost == [:somebody]
 }
 
+test "a label that loses its name is lost, but not one that the offer betters" {
+  expect of(replay([:go(:cairn), :keep, :go(:tracks)]), :erase(:glove)).lost_labels
+    == [:friend, :place(:cairn)]
+
+  // The sign turns "Halcyon" into "Home".
+  expect of(replay(hopeful[..] + [:go(:signpost)]), :erase(:cell)).lost_labels == [:place(:pod)]
+}
+
 test "a full mind is still told what an offer could bring" {
   expect prospects(replay(hopeful[..5])) == [:alive, :waiting]
   expect prospects(replay([:go(:mast)])) == []
