@@ -1,5 +1,6 @@
 import test_tabs { css, wait }
 
+import ../rules/journey { Move }
 import ../player { open_game, resume, to_the_door, walk, walk_and_keep, walk_and_trade }
 
 with test_tabs
@@ -56,4 +57,24 @@ test "at the door, the warning names the deeds that would go" {
   tab.click("Erase it")
   expect tab.texts(css(".choice span"))
     == ["Knock three times", "Call out", "Wipe my treads", "Wait by the door"]
+}
+
+// This robot isn't somebody, so the mirror is closed to it. The drawing could still make it one.
+const to_the_sign: List<Move> = [
+  :erase(:voice), :erase(:map), :go(:mast), :let_pass, :go(:tracks), :let_pass, :go(:gully),
+  :let_pass, :go(:signpost),
+]
+
+test "the sign may fit further down, by way of a belief that's still to come" {
+  tab = open_game()
+  resume(tab, to_the_sign)
+  expect tab.texts(css(".consequences li"))
+    == ["It tells me nothing new yet, but it may fit something further down."]
+}
+
+test "the fall doesn't fit further down, once the way to the mirror can't open" {
+  tab = open_game()
+  resume(tab, to_the_sign + [:let_pass])
+  tab.click("The fall")
+  expect tab.texts(css(".consequences li")) == ["No belief would fall."]
 }
