@@ -23,3 +23,10 @@ test "threads run from the right slots, and a second set of support is spare" {
       (:belief(:friend), 28.0, :alive, false),
     ]
 }
+
+test "a spare set that's made of beliefs has dotted threads" {
+  mind = Mind([:own_name, :voice, :sign, :footprints])
+  drawn = threads(mind, nodes(mind)).filter(thread => thread.to.belief == :somebody)
+  expect drawn.map(thread => (thread.support, thread.is_spare))
+    == [(:memory(:own_name), false), (:memory(:voice), false), (:belief(:home), true)]
+}
