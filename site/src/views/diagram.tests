@@ -30,3 +30,27 @@ test "a spare set that's made of beliefs has dotted threads" {
   expect drawn.map(thread => (thread.support, thread.is_spare))
     == [(:memory(:own_name), false), (:memory(:voice), false), (:belief(:home), true)]
 }
+
+fn supports(reason: Reason) -> List<Support> {
+  reason.memories.map(memory => Support.memory(memory))
+    + reason.beliefs.map(belief => Support.belief(belief))
+}
+
+test "each part of each complete set has one thread, which is dotted unless it's in use" (
+  seed: Int,
+) {
+  for journey in wander(seed) {
+    mind = journey.mind
+    var is_dotted = Map<(Support, Belief), Bool>()
+    for reason in mind.complete_reasons() + mind.argument {
+      for support in supports(reason) {
+        is_dotted[(support, reason.belief)] = not mind.argument.has(reason)
+      }
+    }
+
+    drawn = threads(mind, nodes(mind))
+    expect drawn.size == is_dotted.size
+    expect Map.of(drawn, thread => ((thread.support, thread.to.belief), thread.is_spare))
+      == is_dotted
+  }
+}
