@@ -70,31 +70,24 @@ fn slot_x(mind: Mind, memory: Memory) -> F64 {
 pub fn threads(mind: Mind, placed: [Node]) -> List<Thread> {
   var found = List<Thread>()
   complete = mind.complete_reasons()
+  anchors = mind.memories.map(memory => (Support.memory(memory), slot_x(mind, memory), 100.0))
+    + placed.map(node => (Support.belief(node.belief), node.x, node.y))
   for to in placed {
-    used = mind.argument.first_where(step => step.belief == to.belief) else continue
-    for memory in mind.memories {
-      if complete.any(reason => reason.belief == to.belief and reason.memories.has(memory)) {
-        is_spare = not used.memories.has(memory)
-        found.push(Thread {
-          support: :memory(memory),
-          x: slot_x(mind, memory),
-          y: 100.0,
-          to,
-          is_spare,
-        })
+    used = mind.argument.first_where(step => step.belief == to.belief)
+      else panic("only a belief that stands is drawn")
+    for (support, x, y) in anchors {
+      if complete.any(reason => reason.belief == to.belief and needs(reason, support)) {
+        found.push(Thread { support, x, y, to, is_spare: not needs(used, support) })
       }
-    }
-
-    for from in placed.filter(node => used.beliefs.has(node.belief)) {
-      found.push(Thread {
-        support: :belief(from.belief),
-        x: from.x,
-        y: from.y,
-        to,
-        is_spare: false,
-      })
     }
   }
 
   found
+}
+
+fn needs(reason: Reason, support: Support) -> Bool {
+  match support {
+    :memory(memory) => reason.memories.has(memory)
+    :belief(belief) => reason.beliefs.has(belief)
+  }
 }
