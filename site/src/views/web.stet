@@ -29,7 +29,9 @@ pub view Web() {
 
 view Strand(thread: Thread) {
   live end = thread.to.y + 7.0
-  live middle = (thread.y + @end) / 2.0
+
+  // A thread along a row sags, or it would seem to join the beliefs that it passes.
+  live middle = if thread.y == thread.to.y { @end + 18.0 } else { (thread.y + @end) / 2.0 }
 
   <path
     class.doomed={game.forecast.lost.has(thread.to.belief)}
