@@ -169,3 +169,18 @@ test "the dotted trail to the bench goes when the friend does" {
   wait(3s)
   expect not has_trail(tab, :bench) and has_trail(tab, :tracks)
 }
+
+fn is_lit(tab: BrowserTab, to: Place) -> Bool {
+  List
+    .filled_by(14, step => terrain.trail(:cairn, to, 0.85 + F64(step) * 0.002))
+    .any(point => color(tab, point.x - terrain.ledge_width, point.y - terrain.ledge_drop).r > 235)
+}
+
+test "the keyboard can see which landmark a way leads to" {
+  tab = open_game()
+  resume(tab, to_the_door[..2])
+  wait(3s)
+  tab.focus(way(3))
+  wait(1s)
+  expect is_lit(tab, :bench) and not is_lit(tab, :tracks)
+}
