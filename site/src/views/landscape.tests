@@ -184,3 +184,32 @@ test "the keyboard can see which landmark a way leads to" {
   wait(1s)
   expect is_lit(tab, :bench) and not is_lit(tab, :tracks)
 }
+
+fn previews(tab: BrowserTab) -> (List<Place>, List<Text>) {
+  wait(500ms)
+  (
+    [Place.pod, :tracks, :bench].filter(place => is_lit(tab, place)),
+    tab.texts(css(".belief.doomed")),
+  )
+}
+
+test "the keyboard gets the same preview as the pointer, from every way and every memory" {
+  set_time_limit(180s)
+  tab = open_game()
+  tab.set_reduced_motion(true)
+  resume(tab, to_the_door[..2])
+  ways = List.filled_by(3, index => way(index + 1))
+  slots = tab.texts(css(".slot")).map(title => css(".slot", text: title))
+  for control in ways + slots {
+    tab.hover(control)
+    by_pointer = previews(tab)
+    expect by_pointer.0.size == if ways.has(control) { 1 } else { 0 }
+    tab.hover(css("h2"))
+    if ways.has(control) { tab.focus(control) } else { tab.press_in(control, "enter") }
+    expect previews(tab) == by_pointer
+
+    // Opening a memory takes the focus, and the preview must go with it.
+    for key in ["1", "escape"] { tab.press(key) }
+    expect previews(tab) == ([], [])
+  }
+}
