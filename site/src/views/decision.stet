@@ -62,13 +62,16 @@ view Deeds() {
 
 view Choice(move: Move, title: Str, gate: Belief?) {
   live is_open = game.journey.allows(move)
+  live destination = if move is :go(place) { some(place) } else { none }
 
   <button
     class="plain choice"
     disabled={not @is_open}
     on.click={game.play(move)}
-    on.pointerenter={if move is :go(place) { landscape.point_to(place) }}
+    on.pointerenter={landscape.point_to(@destination)}
     on.pointerleave={landscape.point_to(none)}
+    on.focus={landscape.point_to(@destination)}
+    on.blur={landscape.point_to(none)}
   >
     <span>{title}</span>
     if gate is some(belief) {

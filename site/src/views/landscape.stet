@@ -46,6 +46,13 @@ pub fn toggle_overview() { @shows_overview = not @shows_overview }
 // Lights up the trail to a place.
 pub fn point_to(place: Place?) { @pointed = place }
 
+// A button that's taken away doesn't hear the pointer or the focus leave it.
+task stop_pointing {
+  restart on game.journey.place, game.selected
+
+  @pointed = none
+}
+
 fn way_under(event: PointerEvent) -> Place? {
   (try @painted).place_at(Point(event.x, event.y), game.journey.ways_down())
 }
