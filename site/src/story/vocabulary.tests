@@ -74,3 +74,23 @@ test "the names in the story are just those in the table" {
   found = Set.of(whole_story().flat_map(text => names_in(text)))
   expect found.keys().sorted() == Name.all.map(name => "{name.spelling}").sorted()
 }
+
+// Someone could be called by one of these, so each use is listed, with the word that follows it.
+const could_be_names =
+  "Boots Breath Dust Frost Hope Love Metal Pipes Snow Stones Sunrise Water Worth"
+
+test "an ordinary word that could be a name isn't used as one" {
+  doubtful = words_of(could_be_names)
+  var uses = Set<Text>()
+  for text in whole_story() {
+    words = words_of(text)
+    for at, word in words {
+      if doubtful.has(word) { uses.add(words[at..min(at + 2, words.size)].join(" ")) }
+    }
+  }
+
+  expect uses.keys().sorted() == [
+    "Boots and", "Breath a", "Dust flats", "Dust has", "Frost a", "Frost some", "Hope Tuppence",
+    "Love Ilse", "Metal does", "Pipes do", "Snow that", "Stones stacked", "Sunrise a", "Water line",
+  ]
+}
