@@ -18,6 +18,12 @@ pub fn explain(journey: Journey) -> Explanation {
   claim result.answer == say(journey.mind, chosen.answer)
   claim result.evidence == say(journey.mind, evidence(memories_under(journey.mind, chosen.beliefs)))
 
+  // It gives its name if it has it, and otherwise is just a machine unless it believes that it's
+  // somebody.
+  claim (result.greeting == "My name is Tuppence.") == knows(journey.mind, :robot)
+  claim (result.greeting == "I am a machine.")
+    == not (knows(journey.mind, :robot) or journey.mind.believes(:somebody))
+
   mind = journey.mind
   motive = motive_of(mind)
   Explanation {
