@@ -18,7 +18,14 @@ pub type Journey {
   pub readonly ending: Ending?,
 }
   claim every step in @mind.argument { @told.has(step.belief) }
+  claim has_no_repeat(@told)
   claim @offer is none or @offer == @place.memory
+
+spec fn has_no_repeat(told: [Belief]) -> Bool {
+  every later in 0..told.size {
+    every earlier in 0..later { told[earlier] != told[later] }
+  }
+}
 
 pub fn Journey.new() -> Journey {
   mind = Mind(first_memories)
@@ -117,6 +124,10 @@ pub fn Journey.play(edit self, move: Move) -> Bool {
     @told.has(belief) == ((old @told).has(belief) or @mind.believes(belief))
   }
 
+  // No sentence or gap changes its place.
+  claim @told.size >= old @told.size
+    and every at in 0..old @told.size { @told[at] == (old @told)[at] }
+
   if not @allows(move) { return false }
   match move {
     :go(place) => {
@@ -128,7 +139,6 @@ pub fn Journey.play(edit self, move: Move) -> Bool {
     :let_pass => @offer = none
     :erase(memory) => {
       @mind.erase(memory)
-      @told = with_new_beliefs(@told, @mind)
       @keep_offer()
     }
     :finish(ending) => @ending = ending
@@ -144,6 +154,7 @@ fn Journey.keep_offer(edit self) {
 }
 
 fn with_new_beliefs(told: [Belief], mind: Mind) -> List<Belief> {
+  claim if has_no_repeat(told) { has_no_repeat(result) }
   claim every belief: Belief {
     result.has(belief) == (told.has(belief) or mind.believes(belief))
   }
