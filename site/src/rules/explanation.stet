@@ -18,11 +18,7 @@ pub fn explain(journey: Journey) -> Explanation {
   claim result.answer == say(journey.mind, chosen.answer)
   claim result.evidence == say(journey.mind, evidence(memories_under(journey.mind, chosen.beliefs)))
 
-  // It gives its name if it has it, and otherwise is just a machine unless it believes that it's
-  // somebody.
-  claim (result.greeting == "My name is Tuppence.") == knows(journey.mind, :robot)
-  claim (result.greeting == "I am a machine.")
-    == not (knows(journey.mind, :robot) or journey.mind.believes(:somebody))
+  claim result.greeting == say(journey.mind, greeting(journey.mind))
 
   mind = journey.mind
   motive = motive_of(mind)
@@ -49,6 +45,10 @@ pub fn motive_of(mind: Mind) -> Motive {
 }
 
 fn greeting(mind: Mind) -> Literal {
+  // A robot with no name is just a machine, unless it believes that it's somebody.
+  claim (result == "My name is Tuppence.") == knows(mind, :robot)
+  claim (result == "I am a machine.") == not (knows(mind, :robot) or mind.believes(:somebody))
+
   if knows(mind, :robot) { return "My name is Tuppence." }
   if mind.believes(:somebody) { "I have lost my name, but I had one." } else { "I am a machine." }
 }
