@@ -21,7 +21,7 @@ pub data Forecast {
   closed_endings: List<Ending> = [],
 }
 
-// What really follows a move. It's for the claims, and `of` mustn't share it.
+// What really follows a move. It's for the claims, and the code mustn't share it.
 fn played(now: Journey, move: Move) -> Journey {
   var journey = copy now
   _ = journey.play(move)
@@ -36,6 +36,9 @@ pub fn of(now: Journey, move: Move) -> Forecast {
       and result.gained.has(belief)
         == (then.mind.believes(belief) and not now.mind.believes(belief))
   }
+
+  // Only an offer can bring a belief.
+  claim every _belief in result.gained { now.offer is not none }
 
   claim every name: Name {
     result.lost_names.has(name) == (knows(now.mind, name) and not knows(then.mind, name))
@@ -133,9 +136,33 @@ fn leaves_circle(now: Mind, next: Mind) -> Bool {
 
 // The beliefs that keeping the offer could bring, if the right memory made room for it.
 pub fn prospects(now: Journey) -> List<Belief> {
+  claim every belief in result { now.offer is not none and not now.mind.believes(belief) }
+
   moves = [Move.keep] + now.mind.memories.map(memory => Move.erase(memory))
-  gains = moves.flat_map(move => of(now, move).gained)
+  var gains = List<Belief>()
+  for move in moves {
+    invariant every belief in gains { now.offer is not none and not now.mind.believes(belief) }
+
+    gains += of(now, move).gained
+  }
+
   Belief.all.filter(belief => gains.has(belief))
+}
+
+// The offer's prospects that wouldn't stand, if this memory made room for it.
+pub fn missed(now: Journey, memory: Memory) -> List<Belief> {
+  spec then = played(now, :erase(memory))
+  claim result == prospects(now).filter(belief => not then.mind.believes(belief))
+  claim if now.offer is none { result.is_empty() }
+
+  // A player who trades for a belief is always told whether it would come, and never told both.
+  claim every belief in prospects(now) {
+    if of(now, :erase(memory)) returns trade { result.has(belief) != trade.gained.has(belief) }
+  }
+
+  var next = copy now
+  _ = next.play(:erase(memory))
+  prospects(now).filter(belief => not next.mind.believes(belief))
 }
 
 // Whether something that can still be reached further down would join with this memory to support

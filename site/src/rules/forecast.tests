@@ -39,6 +39,14 @@ test "a full mind is still told what an offer could bring" {
   expect prospects(replay([:go(:mast)])) == []
 }
 
+test "a trade misses the prospects that needed the erased memory" {
+  now = replay(hopeful[..5])
+  expect missed(now, :glove) == [:alive, :waiting]
+  expect missed(now, :own_name) == [:waiting]
+  expect missed(now, :fall) == []
+  expect missed(played(now, :let_pass), :glove) == []
+}
+
 test "the map fits something below until the robot has passed the sign" {
   expect fits_below(replay(hopeful), :map)
   expect not fits_below(replay(hopeful[..] + [:go(:tent)]), :map)

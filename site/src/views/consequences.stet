@@ -7,6 +7,7 @@ import ../story/memories { Memory }
 
 pub view Consequences(memory: Memory) {
   live ahead = game.forecast
+  live missed = forecast.missed(game.journey, memory)
 
   <ul class="consequences">
     if @ahead.lost.is_empty() {
@@ -36,6 +37,10 @@ pub view Consequences(memory: Memory) {
     if not @ahead.gained.is_empty() {
       <li class="gain">"I would come to believe {quoted(@ahead.gained)}."</li>
     }
+    if not @missed.is_empty() {
+      <li class="loss">"But I would not come to believe {quoted(@missed)}."</li>
+    }
+    if game.journey.allows(:keep) { <li>"There is room for both."</li> }
   </ul>
 }
 
