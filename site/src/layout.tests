@@ -2,9 +2,16 @@
 import test_tabs { BrowserTab, css, wait }
 
 import ./player { open_game, resume, to_the_door, walk, walk_and_keep, way }
+import ./rules/explanation
+import ./rules/forecast
+import ./rules/journey { Journey }
+import ./rules/labels
+import ./rules/playthroughs { Position, positions }
 import ./scene/camera { Camera }
 import ./scene/geometry { Point }
 import ./scene/terrain
+import ./story/memories { Memory }
+import ./story/motives { Motive }
 import ./story/places { Place }
 
 with test_tabs
@@ -92,5 +99,98 @@ test "sideways, the door shows the robot and its answer, and each deed can be do
     phone.expect_robot_in_view(:door)
     tab.tap(way(index + 1))
     expect tab.texts(css("h2")) == [title]
+  }
+}
+
+fn drawn_positions(descents: Size) -> List<Position> {
+  List.filled_by(descents, seed => seed).flat_map(seed => positions(seed))
+}
+
+// Roughly how much room the decision needs.
+fn wordiness(journey: Journey) -> Int {
+  if journey.offer is not none { return forecast.prospects(journey).size }
+  journey.ways_down().sum(place => labels.title(journey, place).size)
+}
+
+fn Phone.expect_stop_in_view(self, stop: Position) {
+  resume(@tab, stop.moves)
+  expect not @tab.overflows_horizontally(css("html, .slot"))
+  @expect_robot_in_view(stop.journey.place)
+  @expect_in_view(css(".slots"))
+
+  // The narration's first two lines.
+  prose = @tab.bounding_box(css(".prose"))
+  @expect_part_in_view(css(".prose"), Point {}, Point(prose.width, min(prose.height, 38.0)))
+  @expect_in_view(css(if stop.journey.place == :door { ".answer" } else { ".decision" }))
+}
+
+test "sideways, every stop is in view, with its wordiest offer and its wordiest ways" {
+  set_time_limit(300s)
+  phone = open_phone(each(sideways))
+  drawn = drawn_positions(200)
+  for place in Place.all.filter(place => place != :door) {
+    for has_offer in [true, false] {
+      if has_offer and place == :rim { continue }
+      stop = drawn
+        .filter(at => at.journey.place == place and (at.journey.offer is not none) == has_offer)
+        .max_by(at => wordiness(at.journey))
+      phone.expect_stop_in_view(stop else panic("some descent stops here"))
+    }
+
+    // The next stop has to be in view however this one was left.
+    phone.tab.scroll_by(css(".scene"), 0.0, 2000.0)
+  }
+}
+
+test "sideways, every answer is in view at the door" {
+  set_time_limit(120s)
+  phone = open_phone(each(sideways))
+  arrivals = drawn_positions(1500).filter(at => at.moves.last() == some(:go(:door)))
+  for motive in Motive.all {
+    stop = arrivals.first_where(at => explanation.motive_of(at.journey.mind) == motive)
+    phone.expect_stop_in_view(stop else panic("some descent has this motive"))
+  }
+}
+
+// Scrolls it toward the top of the window.
+fn Phone.expect_in_reach(self, target: Str) {
+  @tab.scroll_by(css(".slots"), 0.0, @tab.bounding_box(target).y - 10.0)
+  @expect_in_view(target)
+}
+
+// Roughly how much room the warning needs.
+fn warning_length(journey: Journey, memory: Memory) -> Int {
+  ahead = forecast.of(journey, :erase(memory))
+  lists = [
+    ahead.lost.size,
+    ahead.gained.size,
+    ahead.lost_names.size,
+    ahead.closed_ways.size,
+    ahead.closed_endings.size,
+  ]
+  lists.sum() + 2 * lists.count(size => size > 0)
+}
+
+test "sideways, scrolling reaches everything else, and all of a long warning on each ledge" {
+  set_time_limit(300s)
+  phone = open_phone(each(sideways))
+  drawn = drawn_positions(40).filter(at => at.moves.last() is some(:go(_)))
+  for ledge in 1..=9 {
+    (stop, memory) = drawn
+        .filter(at => at.journey.place.ledge == ledge)
+        .flat_map(at => at.journey.mind.memories.map(held => (at, held)))
+        .max_by(((at, held)) => warning_length(at.journey, held))
+      else panic("every descent stops on every ledge")
+    resume(phone.tab, stop.moves)
+    for part in ["header", ".scene > :last-child", ".decision", ".account > :last-child", ".web"] {
+      phone.expect_in_reach(css(part))
+    }
+
+    // Wherever the page has been scrolled to, opening a memory shows its warning.
+    phone.tab.tap(css(".slot", text: memory.title))
+    phone.expect_in_view(css(".consequences"))
+    for part in [".decision .recollection", "footer"] { phone.expect_in_reach(css(part)) }
+    phone.tab.tap(css(".erase"))
+    expect not phone.tab.texts(css(".slot")).has(memory.title)
   }
 }

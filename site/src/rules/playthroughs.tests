@@ -22,17 +22,23 @@ fn choose_move(journey: Journey, edit rng: random.Rng) -> Move? {
   rng.choice(moves.filter(move => journey.allows(move)))
 }
 
-// Every state of one descent, from the rim to its ending.
-pub fn wander(seed: Int) -> List<Journey> {
-  var rng = random.new(seed), journey = Journey()
-  var states: List<Journey> = [journey]
-  while choose_move(journey, edit rng) is some(move) {
-    _ = journey.play(move)
-    states.push(journey)
+// A state of the game, with the moves that lead to it.
+pub data Position { journey: Journey, moves: List<Move> }
+
+// Every position of one descent, from the rim to its ending.
+pub fn positions(seed: Int) -> List<Position> {
+  var rng = random.new(seed), now = Position { journey: Journey(), moves: [] }
+  var all: List<Position> = [now]
+  while choose_move(now.journey, edit rng) is some(move) {
+    _ = now.journey.play(move)
+    now.moves.push(move)
+    all.push(now)
   }
 
-  states
+  all
 }
+
+pub fn wander(seed: Int) -> List<Journey> { positions(seed).map(position => position.journey) }
 
 test "a descent visits ten places, ends, and then allows nothing" (seed: Int) {
   last = wander(seed).last() else panic("a descent has a first state")
