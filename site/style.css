@@ -88,3 +88,31 @@ dialog h2 { font: 400 1.5rem/1.2 var(--serif) }
   .account { order: 2; flex: 1; align-content: start }
   .decision { order: 3; position: sticky; bottom: 0 }
 }
+
+/* On a phone held sideways, the picture and the slots stay put while the story scrolls past them.
+   The beliefs come last, and end up on top of their slots. */
+@media (orientation: landscape) and (max-width: 70rem) and (max-height: 30rem) {
+  :root { --slots-height: 3.6rem }
+
+  main {
+    display: grid;
+    grid-template: "stage story" auto "web web" auto ". ." var(--slots-height) / minmax(0, 1fr) minmax(0, 1fr);
+    height: auto;
+    min-height: 0;
+  }
+
+  .stage { position: sticky; top: 0; height: calc(100dvh - var(--slots-height)) }
+  .stage header { inset: 0.25rem 0.25rem auto 0.75rem }
+  h1 { font-size: clamp(0.9rem, 2.2vw, 1.6rem) }
+  .story { display: flex }
+  .story * { scroll-margin-bottom: var(--slots-height) }
+  .narration, .mind { display: contents }
+  .decision { order: 1; position: sticky; bottom: var(--slots-height) }
+  .account { order: 2 }
+  .web { grid-area: web; border: solid var(--night); border-width: 0.5rem 0.3rem 0; background: var(--night) }
+
+  /* At the door, nothing gets ahead of the robot's last words. */
+  .decision:has(.deeds, .endings) { position: static }
+
+  .slots { grid-area: 1 / 1 / -1 / -1; align-self: end; position: sticky; bottom: 0 }
+}

@@ -18,7 +18,7 @@ task show_scene {
   restart on game.journey.place, game.journey.ending
 
   Window.scroll("narration", 0, 0)
-  Window.scroll_into_view("stage")
+  Window.scroll("html", 0, 0)
 }
 
 view Page() {

@@ -54,3 +54,13 @@ footer button:hover { filter: brightness(1.15) }
   .welcome { margin-bottom: 0.1rem; font-size: 0.78rem }
   .ask { font-size: 0.95rem }
 }
+
+@media (orientation: landscape) and (max-width: 70rem) and (max-height: 30rem) {
+  .decision { gap: 0.25rem; padding: 0.45rem 0.75rem 0.6rem }
+  .choice, footer button { min-height: 2.25rem }
+  .choice { padding-block: 0.15rem; font-size: 0.95rem }
+  .welcome { margin-bottom: 0; font-size: 0.75rem }
+  .ask, .recollection { font-size: 0.9rem; line-height: 1.25 }
+  footer { gap: 0.3rem; margin-top: 0.1rem }
+  footer button { padding-inline: 0.5rem }
+}

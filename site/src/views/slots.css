@@ -62,3 +62,16 @@
   .slot, .vacant, .offered { gap: 0.15rem; font-size: 0.8rem; line-height: 1 }
   .slots :global(svg) { width: 1.15rem; height: 1.15rem }
 }
+
+@media (orientation: landscape) and (max-width: 70rem) and (max-height: 30rem) {
+  .slots {
+    grid-template: minmax(0, 1fr) / repeat(9, minmax(0, 1fr));
+    height: var(--slots-height);
+    padding: 0.25rem 0.3rem;
+    background: var(--night);
+  }
+
+  .offered, .tally { grid-area: auto }
+  .slot, .vacant, .offered { gap: 0.1rem; padding: 0; font-size: 0.8rem; line-height: 1 }
+  .slots :global(svg) { width: 1rem; height: 1rem }
+}
