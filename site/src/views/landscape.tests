@@ -1,6 +1,7 @@
 import test_tabs { BrowserTab, TestColor, css, wait }
 
 import ../player { carry_the_cell_down, erase, open_game, resume, to_the_door, walk_and_keep, way }
+import ../rules/journey { Move }
 import ../scene/base
 import ../scene/camera { Camera }
 import ../scene/terrain
@@ -133,6 +134,49 @@ test "on a phone, the end of the uplink's label leads to the uplink" {
   wait(1s)
   click_canvas(tab, 470.0, 136.0)
   expect tab.texts(css("h2")) == ["Corvane uplink"]
+}
+
+const to_the_water_line: List<Move> = [
+  :go(:mast), :let_pass, :go(:tracks), :let_pass, :go(:gully), :keep, :go(:signpost), :let_pass,
+  :go(:pipeline), :let_pass,
+]
+
+// The spot is in the world's units from the foot of a landmark on the next ledge.
+fn tap_landmark(tab: BrowserTab, place: Place, x: F64, y: F64) {
+  (site, above) = (terrain.site(place), F64(place.ledge - 1))
+  spot = on_canvas(
+    tab,
+    site.x + x - above * terrain.ledge_width,
+    site.y + y - above * terrain.ledge_drop,
+  )
+  wait(1s)
+  tab.finger_down(css("canvas"), spot.0, spot.1)
+  tab.finger_up()
+}
+
+test "on a phone, a tap high on the geyser's plume leads to the geyser" {
+  (width, height) = each((390, 800), (844, 390), (667, 375))
+  tab = open_game()
+  tab.resize(width, height)
+  resume(tab, to_the_water_line)
+  tap_landmark(tab, :geyser, -10.0, -166.0)
+  expect tab.texts(css("h2")) == ["The geyser"]
+}
+
+test "on a phone, a tap on the lower end of the pipe leads to the water line" {
+  tab = open_game()
+  tab.resize(390, 800)
+  resume(tab, to_the_water_line[..8])
+  tap_landmark(tab, :pipeline, 160.0, 57.0)
+  expect tab.texts(css("h2")) == ["Water line"]
+}
+
+test "on a large screen, a tap on the tip of the wreck's aerial leads to the gully" {
+  tab = open_game()
+  tab.resize(1920, 1080)
+  resume(tab, to_the_water_line[..4])
+  tap_landmark(tab, :gully, 8.0, -55.0)
+  expect tab.texts(css("h2")) == ["The gully"]
 }
 
 test "the overview pulls back from the mast, and returns to it" {
