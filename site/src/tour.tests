@@ -10,6 +10,8 @@ import ./rules/narration
 import ./scene/camera { Camera }
 import ./scene/geometry { Point }
 import ./scene/landmarks
+import ./scene/outlines { distance }
+import ./scene/targets { is_in_area, paint_of }
 import ./scene/terrain
 import ./story/endings { Ending, epilogue }
 import ./story/memories { Memory, first_memories, recollection }
@@ -220,4 +222,41 @@ test "on a phone, each landmark and its label lead to their own place" {
   }
 
   expect strays == []
+}
+
+// The pixels of a landmark that are in another way's area, but clear of that one's paint.
+fn contested_pixels(camera: Camera, place: Place) -> List<Point> {
+  pixels = paint_of(place, camera).map(spot => Point(spot.x.round(), spot.y.round()))
+  Place.all.filter(rival => rival.ledge == place.ledge and rival != place).flat_map(rival => {
+    theirs = paint_of(rival, camera)
+    pixels.filter(
+      pixel => is_in_area(camera, rival, pixel) and theirs.all(spot => distance(spot, pixel) > 1.5)
+    )
+  })
+}
+
+test "where the overview crowds landmarks together, a click on one's paint chooses that one" {
+  set_time_limit(300s)
+  tab = open_game()
+  tab.set_reduced_motion(true)
+  tab.press("m")
+  box = tab.bounding_box(css("canvas"))
+  var strays = Set<Place>(), clicks = 0
+  for place in Place.all[1..] {
+    moves = descend(place.ledge - 1, way_in(place) + [:map])
+    camera = Camera(box.width.round(), box.height.round(), F64(place.ledge - 1) / 9.0, 1.0)
+    pixels = contested_pixels(camera, place)
+    for group in pixels.chunks(pixels.size / 5 + 1) {
+      resume(tab, moves)
+      wait(500ms)
+      tab.point_at(css("canvas"), group[0].x, group[0].y)
+      tab.pointer_down()
+      tab.pointer_up()
+      clicks += 1
+      if tab.texts(css("h2")) != [labels.title(replay(moves), place)] { strays.add(place) }
+    }
+  }
+
+  expect clicks > 0
+  expect strays.keys() == []
 }

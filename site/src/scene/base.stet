@@ -5,7 +5,7 @@ import ./brush { Pen }
 import ./camera { Camera }
 import ./figure { Part }
 import ./finale { Finale }
-import ./geometry { Area, Color, Point, mix }
+import ./geometry { Color, Point, mix }
 import ./landmarks
 import ./terrain
 
@@ -33,7 +33,7 @@ const friend: [Part; _] = [
 
 // Returns where its door is on the canvas, and its scale. Until its real site comes into view, it
 // waits just over the slope, smaller by how far away that is.
-fn placement(camera: Camera) -> (Point, F64) {
+pub fn placement(camera: Camera) -> (Point, F64) {
   site = terrain.site(:door)
   x = min(site.x, camera.world_x(camera.width / 2.0 + 300.0 * camera.far_scale()))
   nearness = 1.0 / (1.0 + (site.x - x) / 200.0)
@@ -46,11 +46,6 @@ fn placement(camera: Camera) -> (Point, F64) {
 pub fn top(camera: Camera) -> Point {
   (foot, scale) = placement(camera)
   foot + Point(150.0, -152.0) * scale
-}
-
-pub fn area(camera: Camera) -> Area {
-  (foot, scale) = placement(camera)
-  landmarks.area(:door, foot, scale)
 }
 
 pub fn draw(pen: Pen, camera: Camera, clarity: F64, finale: Finale) {

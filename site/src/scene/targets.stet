@@ -18,11 +18,17 @@ pub fn Targets.place_at(self, spot: Point, choices: [Place]) -> Place? {
     if @captions.get(:place(place)) is some(area) and area.distance(spot) == 0.0 { return place }
   }
 
-  nearest = try choices.reversed().min_by(place => @landmark(place).distance(spot))
-  if @landmark(nearest).distance(spot) <= slack { nearest } else { none }
+  nearest = try choices.reversed().min_by(place => miss(@camera, place, spot))
+  if miss(@camera, nearest, spot) <= slack { nearest } else { none }
 }
 
-fn Targets.landmark(self, place: Place) -> Area {
-  if place == :door { return base.area(@camera) }
-  landmarks.area(place, @camera.to_screen(terrain.site(place)), @camera.figure_scale())
+// By how many pixels a spot misses a landmark's area.
+fn miss(camera: Camera, place: Place, spot: Point) -> F64 {
+  (foot, scale) = placement(camera, place)
+  landmarks.area(place, foot, scale).distance(spot)
+}
+
+fn placement(camera: Camera, place: Place) -> (Point, F64) {
+  if place == :door { return base.placement(camera) }
+  (camera.to_screen(terrain.site(place)), camera.figure_scale())
 }
