@@ -38,6 +38,21 @@ pub fn draw(pen: Pen, parts: [Part], haze: Color = Color(0), tint: F64 = 0.0) {
   }
 }
 
+// Whether `draw` puts paint within `margin` of a point. Both are in the figure's own units.
+pub fn covers(pen: Pen, parts: [Part], point: Point, margin: F64) -> Bool {
+  pen.save()
+  pen.reset_transform()
+  is_covered = parts.any(((paint, outline)) => {
+    path = Path2D(outline)
+    pen.line_width = paint.line_width + 2.0 * margin
+    pen.is_point_in_stroke(path, point.x, point.y)
+      or (paint.line_width == 0.0 and pen.is_point_in_path(path, point.x, point.y, :nonzero))
+  })
+
+  pen.restore()
+  is_covered
+}
+
 // Runs `paint` with the pen's origin moved to `foot`.
 pub fn at(pen: Pen, foot: Point, scale: F64, paint: fn()) {
   pen.save()

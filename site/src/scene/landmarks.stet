@@ -4,9 +4,10 @@ import ./figure { Part }
 import ./geometry { Area, Point }
 
 // What a landmark covers when it's drawn standing on `foot`.
-pub fn area(place: Place, foot: Point, scale: F64) -> Area {
+pub fn areas(place: Place, foot: Point, scale: F64) -> List<Area> {
   (left, right, height) = extent(place)
-  Area { from: foot + Point(left, -height) * scale, to: foot + Point(right, 5.0) * scale }
+  corners = [(Point(left, -height), Point(right, 5.0))] + overhangs(place)
+  corners.map(((from, to)) => Area { from: foot + from * scale, to: foot + to * scale })
 }
 
 // Its left edge, its right edge and its height.
@@ -18,10 +19,10 @@ table extent(place: Place) -> (F64, F64, F64) {
   :tracks     => (-52.0, 58.0, 34.0)
   :bench      => (-34.0, 45.0, 40.0)
   :overlook   => (-39.0, 54.0, 50.0)
-  :gully      => (-42.0, 58.0, 44.0)
+  :gully      => (-42.0, 58.0, 56.0)
   :dish       => (-42.0, 40.0, 102.0)
   :signpost   => (-20.0, 34.0, 60.0)
-  :tent       => (-38.0, 56.0, 48.0)
+  :tent       => (-38.0, 68.0, 56.0)
   :pipeline   => (-40.0, 90.0, 45.0)
   :ice        => (-34.0, 46.0, 62.0)
   :geyser     => (-36.0, 40.0, 170.0)
@@ -29,11 +30,23 @@ table extent(place: Place) -> (F64, F64, F64) {
   :greenhouse => (-43.0, 55.0, 54.0)
   :pad        => (-44.0, 58.0, 106.0)
   :crates     => (-36.0, 55.0, 51.0)
-  :rover      => (-38.0, 46.0, 44.0)
+  :rover      => (-38.0, 46.0, 56.0)
   :furnace    => (-38.0, 70.0, 96.0)
   :lamp       => (-15.0, 20.0, 54.0)
   :vent       => (-40.0, 29.0, 58.0)
   :door       => (-36.0, 318.0, 150.0)
+}
+
+// The corners of whatever runs downhill from its foot. One box around the pipe would be mostly bare
+// ground.
+table overhangs(place: Place) -> List<(Point, Point)> {
+  :tracks => [(Point(-52.0, 5.0), Point(58.0, 13.0))]
+  :pipeline => [
+    (Point(72.0, -3.0), Point(115.0, 31.0)),
+    (Point(105.0, 16.0), Point(145.0, 53.0)),
+    (Point(135.0, 38.0), Point(170.0, 64.0)),
+  ]
+  else => []
 }
 
 pub table parts(place: Place) -> List<Part> {

@@ -13,7 +13,7 @@ import ./landmarks
 import ./motion { Motion }
 import ./ridges
 import ./robot
-import ./terrain
+import ./targets
 import ./trails
 import ./weather
 
@@ -43,11 +43,11 @@ pub fn draw(pen: Pen, camera: Camera, journey: Journey, motion: Motion, pointed:
 
 // A landmark that means nothing to the robot has no clarity, and is little more than a silhouette.
 fn draw_landmark(pen: Pen, camera: Camera, place: Place, clarity: F64) {
-  foot = camera.to_screen(terrain.site(place))
+  (foot, scale) = targets.placement(camera, place)
   reach = 180.0 * camera.scale
   if foot.x < -reach or foot.x > camera.width + reach { return }
   haze = Color(0x5c3a5e).toward(Color(0x2c4166), camera.depth)
-  figure.at(pen, foot, camera.figure_scale(), () => {
+  figure.at(pen, foot, scale, () => {
     figure.draw(
       pen,
       landmarks.parts(place),

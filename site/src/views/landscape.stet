@@ -86,7 +86,7 @@ fn animate(canvas: HTMLCanvasElement) {
     camera = Camera(width, height, motion.depth(), motion.overview)
     picture.draw(pen, camera, game.journey, motion, @pointed)
     areas = captions.draw(pen, camera, motion, @labeled, game.journey.route())
-    @painted = Targets { camera, captions: areas }
+    @painted = Targets { pen, camera, captions: areas }
   }
 }
 
