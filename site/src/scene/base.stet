@@ -11,6 +11,9 @@ import ./terrain
 
 const lamplight = Color(0xffd98a)
 
+const window_size = Point(7.0, 9.0)
+const window_spacing = 12.0
+
 // Each row has the corner of its first window, and how many there are. They come to forty.
 const window_rows = [
   (Point(46.0, -74.0), 5),
@@ -62,14 +65,14 @@ pub fn draw(pen: Pen, camera: Camera, clarity: F64, finale: Finale) {
 fn draw_windows(pen: Pen, share_lit: F64) {
   for (corner, count) in window_rows {
     for column in 0..count {
-      x = corner.x + F64(column) * 12.0
+      x = corner.x + F64(column) * window_spacing
       is_lit = x - corner.y < share_lit * 340.0
       if is_lit {
         brush.glow(pen, Point(x + 3.5, corner.y + 4.5), 15.0, lamplight, 0.5)
       }
 
       pen.fill_style = if is_lit { "#ffe3a0" } else { "#1a2140" }
-      pen.fill_rect(x, corner.y, 7, 9)
+      pen.fill_rect(x, corner.y, window_size.x, window_size.y)
     }
   }
 
