@@ -105,7 +105,7 @@ dialog h2 { font: 400 1.5rem/1.2 var(--serif) }
   .stage header { inset: 0.25rem 0.25rem auto 0.75rem }
   h1 { font-size: clamp(0.9rem, 2.2vw, 1.6rem) }
   .story { display: flex }
-  .story * { scroll-margin-bottom: var(--slots-height) }
+  .story * { scroll-margin-block: 0.25rem var(--slots-height) }
   .narration, .mind { display: contents }
   .decision { order: 1; position: sticky; bottom: var(--slots-height) }
   .account { order: 2 }

@@ -194,3 +194,16 @@ test "sideways, scrolling reaches everything else, and all of a long warning on 
     expect not phone.tab.texts(css(".slot")).has(memory.title)
   }
 }
+
+test "sideways, a warning is shown whole when the decision had been half scrolled away" {
+  set_time_limit(120s)
+  phone = open_phone(each(sideways))
+  tab = phone.tab
+  resume(tab, each(to_the_door[..6], to_the_door[..]))
+  for top in [-120.0, -70.0, 280.0] {
+    tab.scroll_by(css(".slots"), 0.0, tab.bounding_box(css(".decision")).y - top)
+    tab.tap("A voice")
+    phone.expect_in_view(css(".decision"))
+    tab.tap("Put it back")
+  }
+}
