@@ -40,13 +40,13 @@ table extent(place: Place) -> (F64, F64, F64) {
 // The corners of whatever runs downhill from its foot. One box around the pipe would be mostly bare
 // ground.
 table overhangs(place: Place) -> List<(Point, Point)> {
-  :tracks => [(Point(-52.0, 5.0), Point(58.0, 13.0))]
+  :tracks   => [(Point(-52.0, 5.0), Point(58.0, 13.0))]
   :pipeline => [
     (Point(72.0, -3.0), Point(115.0, 31.0)),
     (Point(105.0, 16.0), Point(145.0, 53.0)),
     (Point(135.0, 38.0), Point(170.0, 64.0)),
   ]
-  else => []
+  else      => []
 }
 
 pub table parts(place: Place) -> List<Part> {
