@@ -3,12 +3,13 @@ import ../story/beliefs { Belief }
 import ../story/endings { Ending }
 import ../story/memories { Memory, first_memories }
 import ../story/places { Place }
-import ./mind { Mind }
+import ./mind { Mind, capacity }
 
 pub type Move = go(Place) | keep | let_pass | erase(Memory) | finish(Ending)
 
 // `offer` is the experience in front of the robot. It isn't a memory yet, and supports nothing.
 // `told` has each belief that has ever stood, in order, so that the narration can show its gap.
+// `given_up` counts the memories that were erased to let a slot freeze.
 pub type Journey {
   pub readonly mind: Mind,
   pub readonly place: Place,
@@ -16,10 +17,23 @@ pub type Journey {
   pub readonly offer: Memory?,
   pub readonly told: List<Belief>,
   pub readonly ending: Ending?,
+  pub readonly is_cold: Bool,
+  pub readonly given_up: Int,
 }
   claim every step in @mind.argument { @told.has(step.belief) }
   claim has_no_repeat(@told)
   claim @offer is none or @offer == @place.memory
+  // The robot left the last stop with no more than it had room for, and ends the game that way too.
+  claim @mind.memories.size <= room_on(@place.ledge - 1, @is_cold)
+  claim @ending is none or @mind.memories.size <= room_on(@place.ledge, @is_cold)
+
+// The ticket's numbers are written out, so that a change to `freezing_ledges` can't loosen the
+// rule.
+spec fn room_on(ledge: Int, is_cold: Bool) -> Int {
+  if not is_cold { return 8 }
+  if ledge == Place.door.ledge { return 5 }
+  if ledge * 230 >= 1610 { 6 } else if ledge * 230 >= 1150 { 7 } else { 8 }
+}
 
 spec fn has_no_repeat(told: [Belief]) -> Bool {
   every later in 0..told.size {
@@ -27,15 +41,15 @@ spec fn has_no_repeat(told: [Belief]) -> Bool {
   }
 }
 
-pub fn Journey.new() -> Journey {
+pub fn Journey.new(is_cold: Bool = false) -> Journey {
   mind = Mind(first_memories)
   told = mind.argument.map(step => step.belief)
-  Journey { mind, place: :rim, behind: [], offer: none, told, ending: none }
+  Journey { mind, place: :rim, behind: [], offer: none, told, ending: none, is_cold, given_up: 0 }
 }
 
 // A move that isn't allowed is skipped, so no list of moves can break a rule.
-pub fn replay(moves: [Move]) -> Journey {
-  var journey = Journey()
+pub fn replay(moves: [Move], is_cold: Bool = false) -> Journey {
+  var journey = Journey(is_cold: is_cold)
   for move in moves { _ = journey.play(move) }
   journey
 }
@@ -48,32 +62,67 @@ pub fn Journey.ways_down(self) -> List<Place> {
   Place.all.filter(place => place.ledge == @place.ledge + 1)
 }
 
+// In a cold descent, one slot freezes on each of these.
+const freezing_ledges = [5, 7, 9]
+
+// How many slots the cold has taken by the time that the robot leaves a ledge.
+pub fn Journey.toll(self, ledge: Int) -> Int {
+  claim result == 8 - room_on(ledge, @is_cold) or ledge > Place.door.ledge
+
+  if @is_cold { freezing_ledges.count(freezing => freezing <= ledge) } else { 0 }
+}
+
+// How many memories the robot can take on from here.
+fn Journey.room(self) -> Int { capacity - @toll(@place.ledge) }
+
+// A slot that's free freezes at once, but one with a memory in it has to wait for an erasure.
+pub fn Journey.is_freezing(self) -> Bool {
+  claim result == (@mind.memories.size > room_on(@place.ledge, @is_cold))
+
+  @mind.memories.size > @room()
+}
+
+pub fn Journey.frozen(self) -> Int {
+  // No memory is ever in a frozen slot.
+  claim 0 <= result <= 8 - @mind.memories.size
+  claim 8 - result == max(room_on(@place.ledge, @is_cold), @mind.memories.size)
+
+  @toll(@place.ledge) - if @is_freezing() { 1 } else { 0 }
+}
+
 pub fn is_open(mind: Mind, gate: Belief?) -> Bool {
   belief = gate else return true
   mind.believes(belief)
 }
 
 pub fn Journey.allows(self, move: Move) -> Bool {
-  // A choice is open exactly while its belief stands, so it can't close without cause either.
+  // A choice is open exactly while its belief stands and the memories fit, so it can't close
+  // without cause either.
+  spec room = room_on(@place.ledge, @is_cold)
   claim result
     == (@ending is none and match move {
       :go(place) => @offer is none
+        and @mind.memories.size <= room
         and place.ledge == @place.ledge + 1
         and if place.gate is some(belief) { @mind.believes(belief) }
-      :keep => @offer is not none and @mind.memories.size < 8
+      :keep => @offer is not none and @mind.memories.size < room
       :let_pass => @offer is not none
       :erase(memory) => @mind.memories.has(memory)
       :finish(ending) => @place == :door
+        and @mind.memories.size <= room
         and if ending.gate is some(belief) { @mind.believes(belief) }
     })
 
   if @ending is not none { return false }
   match move {
-    :go(place) => @offer is none and place.ledge == @place.ledge + 1 and is_open(@mind, place.gate)
-    :keep => @offer is not none and not @mind.is_full()
+    :go(place) => @offer is none
+      and not @is_freezing()
+      and place.ledge == @place.ledge + 1
+      and is_open(@mind, place.gate)
+    :keep => @offer is not none and @mind.memories.size < @room()
     :let_pass => @offer is not none
     :erase(memory) => @mind.holds(memory)
-    :finish(ending) => @place == :door and is_open(@mind, ending.gate)
+    :finish(ending) => @place == :door and not @is_freezing() and is_open(@mind, ending.gate)
   }
 }
 
@@ -128,6 +177,23 @@ pub fn Journey.play(edit self, move: Move) -> Bool {
   claim @told.size >= old @told.size
     and every at in 0..old @told.size { @told[at] == (old @told)[at] }
 
+  // A frozen slot never comes back, and no move changes the weather.
+  claim @frozen() >= old @frozen() and @is_cold == old @is_cold
+
+  // The robot never leaves a stop, or ends the game, with more than it has room for there.
+  claim if result and move is :go(_) | :finish(_) {
+    @mind.memories.size <= room_on(old @place.ledge, @is_cold)
+  }
+
+  // A freezing slot is paid for by one erasure, once the offer has been answered, and by nothing
+  // else. Only that erasure is counted.
+  spec pays = old @is_freezing() and old @offer is none and result and move is :erase(_)
+  claim if old @is_freezing() { @is_freezing() == not pays }
+  claim @given_up == old @given_up + if pays { 1 } else { 0 }
+
+  // A slot starts to freeze only on arrival.
+  claim if @is_freezing() and not old @is_freezing() { move is :go(_) }
+
   if not @allows(move) { return false }
   match move {
     :go(place) => {
@@ -138,6 +204,7 @@ pub fn Journey.play(edit self, move: Move) -> Bool {
     :keep => @keep_offer()
     :let_pass => @offer = none
     :erase(memory) => {
+      if @offer is none and @is_freezing() { @given_up += 1 }
       @mind.erase(memory)
       @keep_offer()
     }
@@ -162,10 +229,12 @@ fn with_new_beliefs(told: [Belief], mind: Mind) -> List<Belief> {
   told + mind.argument.map(step => step.belief).filter(belief => not told.has(belief))
 }
 
-// Whatever the robot forgets, there's still a way down, and something to do at the bottom.
+// Whatever the robot forgets, there's still a way down, and something to do at the bottom. If a
+// freezing slot holds it back, it has a memory to give.
 pub proof fn is_never_stranded(journey: Journey) {
   require journey.ending is none
   claim journey.allows(:let_pass)
     or (any place: Place { journey.allows(:go(place)) })
     or (any ending: Ending { journey.allows(:finish(ending)) })
+    or (journey.is_freezing() and any memory: Memory { journey.allows(:erase(memory)) })
 }

@@ -15,7 +15,7 @@ fn choose_move(journey: Journey, edit rng: random.Rng) -> Move? {
   var moves: List<Move> = [:keep, :let_pass]
   moves += journey.ways_down().map(place => Move.go(place))
   moves += Ending.all.map(ending => Move.finish(ending))
-  if journey.offer is not none and journey.mind.is_full() {
+  if journey.is_freezing() or (journey.offer is not none and not journey.allows(:keep)) {
     moves += journey.mind.memories.map(memory => Move.erase(memory))
   }
 
@@ -26,8 +26,8 @@ fn choose_move(journey: Journey, edit rng: random.Rng) -> Move? {
 pub data Position { journey: Journey, moves: List<Move> }
 
 // Every position of one descent, from the rim to its ending.
-pub fn positions(seed: Int) -> List<Position> {
-  var rng = random.new(seed), now = Position { journey: Journey(), moves: [] }
+pub fn positions(seed: Int, is_cold: Bool = false) -> List<Position> {
+  var rng = random.new(seed), now = Position { journey: Journey(is_cold: is_cold), moves: [] }
   var all: List<Position> = [now]
   while choose_move(now.journey, edit rng) is some(move) {
     _ = now.journey.play(move)
@@ -38,10 +38,12 @@ pub fn positions(seed: Int) -> List<Position> {
   all
 }
 
-pub fn wander(seed: Int) -> List<Journey> { positions(seed).map(position => position.journey) }
+pub fn wander(seed: Int, is_cold: Bool = false) -> List<Journey> {
+  positions(seed, is_cold: is_cold).map(position => position.journey)
+}
 
-test "a descent visits ten places, ends, and then allows nothing" (seed: Int) {
-  last = wander(seed).last() else panic("a descent has a first state")
+test "a descent visits ten places, ends, and then allows nothing" (seed: Int, is_cold: Bool) {
+  last = wander(seed, is_cold: is_cold).last() else panic("a descent has a first state")
   expect last.route().map(place => place.ledge) == [0, 1, 2, 3, 4, 5, 6, 7, 8, 9]
   expect last.ending is not none
   expect not last.mind.memories.any(memory => last.allows(:erase(memory)))
@@ -63,6 +65,16 @@ test "every place, reason, motive and ending can be reached by play" {
   }
 
   expect places.keys() == [] and endings.keys() == [] and motives.keys() == [] and unused == []
+}
+
+test "every ending can be reached in the cold" {
+  set_time_limit(120s)
+  var endings = Set.of(Ending.all)
+  for seed in 0..1000 {
+    if wander(seed, is_cold: true).last()?.ending is some(ending) { endings.swap_remove(ending) }
+  }
+
+  expect endings.keys() == []
 }
 
 fn everything_said(journey: Journey) -> List<Text> {
