@@ -70,9 +70,32 @@ pub fn of(now: Journey, move: Move) -> Forecast {
   }
 
   claim every ending: Ending {
-    if move is :erase(_) {
+    if move is :erase(_) and not now.is_freezing() {
       result.closed_endings.has(ending)
         == (now.allows(:finish(ending)) and not then.allows(:finish(ending)))
+    }
+  }
+
+  // A freezing slot holds back every deed, but the warning still names those that would go.
+  claim every ending: Ending {
+    result.closed_endings.has(ending)
+      == (now.place == :door and ending.gate is some(belief) and result.lost.has(belief))
+  }
+
+  // So a player who pays the cold is warned of any choice that another memory would have left.
+  claim every other: Memory {
+    if move is :erase(_) and now.allows(move) and now.offer is none {
+      instead = played(now, :erase(other))
+      (every place: Place {
+        if instead.allows(:go(place)) and not then.allows(:go(place)) {
+          result.closed_ways.has(place)
+        }
+      })
+        and (every ending: Ending {
+          if instead.allows(:finish(ending)) and not then.allows(:finish(ending)) {
+            result.closed_endings.has(ending)
+          }
+        })
     }
   }
 
@@ -88,7 +111,9 @@ pub fn of(now: Journey, move: Move) -> Forecast {
     lost_labels: fading(now, next, passed_up),
     closed_ways: closing(now, next.mind),
     closed_endings: Ending.all.filter(
-      ending => now.allows(:finish(ending)) and not next.allows(:finish(ending))
+      ending => now.place == :door
+        and is_open(now.mind, ending.gate)
+        and not is_open(next.mind, ending.gate)
     ),
   }
 }

@@ -1,5 +1,6 @@
 import random
 
+import ../player { to_the_cold_door }
 import ./journey { replay }
 import ./playthroughs { wander }
 
@@ -137,4 +138,11 @@ test "a circle is pointed out just when some lost beliefs could prop each other 
         == could_prop_each_other(forecast.lost, played(journey, :erase(memory)).mind)
     }
   }
+}
+
+test "the deeds that would go are named, though a freezing slot holds them all back" {
+  now = replay(to_the_cold_door, is_cold: true)
+  expect now.is_freezing() and not now.allows(:finish(:stillness))
+  expect of(now, :erase(:frost)).closed_endings == [:warmth, :gift]
+  expect of(now, :erase(:reflection)).closed_endings == [:gift]
 }
