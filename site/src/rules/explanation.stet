@@ -22,11 +22,12 @@ pub fn explain(journey: Journey) -> Explanation {
 
   mind = journey.mind
   motive = motive_of(mind)
+  rest = [keepsakes(mind), losses(journey), toll(journey)].filter(text => not text.is_empty())
   Explanation {
     greeting: say(mind, greeting(mind)),
     answer: say(mind, motive.answer),
     evidence: say(mind, evidence(memories_under(mind, motive.beliefs))),
-    remainder: say(mind, "{keepsakes(mind)} {losses(journey)}".trim()),
+    remainder: say(mind, rest.join(" ")),
   }
 }
 
@@ -121,6 +122,17 @@ fn losses(journey: Journey) -> Text {
     0 => ""
     1 => "There is one gap in my account. I hope that it was small."
     gaps => "There are {gaps} gaps in my account. I hope that they were small."
+  }
+}
+
+fn toll(journey: Journey) -> Text {
+  if not journey.is_cold { return "" }
+  match journey.given_up {
+    0 => "The cold took three slots. They were empty."
+    1 => "The cold took three slots, and one memory."
+    2 => "The cold took three slots, and two memories."
+    3 => "The cold took three slots, and three memories."
+    else => panic("only three slots freeze")
   }
 }
 

@@ -1,3 +1,4 @@
+import ../player { to_the_cold_door }
 import ../story/memories { first_memories }
 import ./journey { Move, replay }
 import ./playthroughs { wander }
@@ -51,4 +52,15 @@ test "it cites no memory that its motive doesn't rest on" (seed: Int) {
 test "a memory proves nothing if it helps only by a circle, but a spare one isn't idle" {
   expect idle_memories(Mind([:sign, :footprints, :lantern])) == [:lantern]
   expect idle_memories(Mind([:voice, :glove, :song, :fall])) == [:fall]
+}
+
+test "the cold's toll counts only the memories that were given up to a freezing slot" {
+  (moves, toll) = each(
+    (to_the_cold_door + [:erase(:frost)], ", and three memories."),
+    (to_the_cold_door + [:erase(:frost), :erase(:voice)], ", and three memories."),
+    (to_the_cold_door[..18] + [:erase(:frost), :go(:door)], ", and two memories."),
+    (to_the_cold_door[..16] + [:erase(:frost)] + to_the_cold_door[16..], ", and two memories."),
+  )
+  expect explain(replay(moves, is_cold: true)).remainder
+    .ends_with("I hope that they were small. The cold took three slots{toll}")
 }

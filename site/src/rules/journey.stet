@@ -26,6 +26,8 @@ pub type Journey {
   // The robot left the last stop with no more than it had room for, and ends the game that way too.
   claim @mind.memories.size <= room_on(@place.ledge - 1, @is_cold)
   claim @ending is none or @mind.memories.size <= room_on(@place.ledge, @is_cold)
+  // The cold takes no more than one memory for each slot that has frozen.
+  claim 0 <= @given_up <= 8 - max(room_on(@place.ledge, @is_cold), @mind.memories.size)
 
 // The ticket's numbers are written out, so that a change to `freezing_ledges` can't loosen the
 // rule.

@@ -49,7 +49,9 @@ pub fn scene(journey: Journey) -> Text {
   claim is_sayable(journey.mind, result)
 
   thought = tell(journey.mind, [scenes.thought(journey.place)])
-  say(journey.mind, "{scenes.sight(journey.place)} {thought}".trim())
+  seen = "{scenes.sight(journey.place)} {thought}"
+  has_frozen = journey.frozen() > journey.toll(journey.place.ledge - 1)
+  say(journey.mind, if has_frozen { "{seen.trim()} A slot has frozen." } else { seen.trim() })
 }
 
 pub data Conclusion { because: Text, statement: Text }

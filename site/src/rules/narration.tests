@@ -1,3 +1,4 @@
+import ../player { to_the_cold_door }
 import ../story/endings { epilogue }
 import ./journey { Move, replay }
 
@@ -41,4 +42,14 @@ test "an epilogue is told from what's left" {
   expect tell(Mind([]), epilogue(:warmth)).ends_with(
     "I would like to keep it. I ask what she is called. Her face does something. Then she tells me."
   )
+}
+
+test "a stop's narration tells of its own frozen slot, and only once it has frozen" {
+  moves = to_the_cold_door + [:erase(:reflection)]
+  told = List
+    .filled_by(moves.size + 1, size => replay(moves[..size], is_cold: true))
+    .filter(journey => scene(journey).ends_with(". A slot has frozen."))
+  expect told.map(journey => (journey.place, journey.frozen()))
+    == [(:ice, 1), (:crates, 2), (:door, 3)]
+  expect not scene(replay(moves)).contains("A slot")
 }
