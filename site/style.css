@@ -13,6 +13,7 @@
   --memory: #f5c47c;
   --belief: #8fe0d8;
   --loss: #ff8a78;
+  --ice: #8fd0ff;
   --serif: "Iowan Old Style", "Palatino Linotype", Palatino, Georgia, "Liberation Serif", serif;
   --mono: ui-monospace, "SF Mono", Menlo, Consolas, "DejaVu Sans Mono", monospace;
 }

@@ -1,5 +1,5 @@
-// The state of the game. Only the moves are saved, and all the rest is found by playing them again.
-// So even a save that was written by hand can't break a rule.
+// The state of the game. A descent is saved as its moves and whether it's cold, and all the rest is
+// found by playing them again. So even a save that was written by hand can't break a rule.
 import json { Json }
 import storage
 
@@ -10,7 +10,7 @@ import ./sound
 import ./story/endings { Ending }
 import ./story/memories { Memory }
 
-data Save { moves: List<Move> = [], endings: List<Ending> = [] }
+data Save { moves: List<Move> = [], endings: List<Ending> = [], is_cold: Bool = false }
 Save is Json
 
 live save = storage.slot("descent", Save {}, on.outside_change: settle())
@@ -18,7 +18,7 @@ live save = storage.slot("descent", Save {}, on.outside_change: settle())
 var picked: Memory? = none
 var hovered: Memory? = none
 
-pub live journey = rules.replay(@save.value.moves)
+pub live journey = rules.replay(@save.value.moves, is_cold: @save.value.is_cold)
 pub live mind = @journey.mind
 pub live has_begun = not @save.value.moves.is_empty()
 pub live endings_found = Ending.all.filter(ending => @save.value.endings.has(ending))
@@ -27,6 +27,18 @@ pub live is_walking = walk.running
 
 // The robot doesn't meet an experience until it gets there.
 pub live offer = if @is_walking { none } else { @journey.offer }
+
+// Nor does it meet the cold until then.
+pub live is_freezing = not @is_walking and @journey.is_freezing()
+
+pub live frozen = if @is_walking {
+  @journey.toll(@journey.place.ledge - 1)
+} else {
+  @journey.frozen()
+}
+
+// The offer comes first, and then the cold has to be paid.
+pub live owes_memory = @is_freezing and @offer is none
 
 // The memory that the player has opened, to read it or to erase it.
 pub live selected = if @picked is some(memory) and @mind.holds(memory) { @picked } else { none }
@@ -51,9 +63,9 @@ pub fn start_over() { _ = save_moves([]) }
 // A tab can miss another's moves, and its player then chose by a game that's no longer there. In
 // that case this only catches up, and returns false.
 fn save_moves(moves: List<Move>) -> Bool {
-  seen = copy @save.value.moves
+  seen = copy @save.value
   is_saved = @save.change(it => {
-    if it.moves != seen { return false }
+    if it.moves != seen.moves or it.is_cold != seen.is_cold { return false }
     it.moves = copy moves
     if moves.last() is some(:finish(ending)) and not it.endings.has(ending) {
       it.endings.push(ending)

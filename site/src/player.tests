@@ -13,8 +13,16 @@ pub fn open_game() -> BrowserTab {
 data SavedMoves { moves: List<Move> }
 SavedMoves is Json
 
+// This is how a descent was saved before there were cold ones.
 pub fn resume(tab: BrowserTab, moves: List<Move>) {
   tab.store(:local, "descent", json.encode(SavedMoves { moves }))
+}
+
+data SavedDescent { moves: List<Move>, is_cold: Bool }
+SavedDescent is Json
+
+pub fn resume_cold(tab: BrowserTab, moves: List<Move>) {
+  tab.store(:local, "descent", json.encode(SavedDescent { moves, is_cold: true }))
 }
 
 // Ways are counted from 1, from the top of the list.

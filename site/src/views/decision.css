@@ -31,10 +31,12 @@
 
 .choice:enabled:hover { border-color: var(--memory); background: #272e52 }
 .choice small { font: 0.72rem/1.3 var(--font-sans); color: var(--belief) }
-.choice:disabled { border: 1px dashed var(--rule); background: none; color: var(--faint); opacity: 0.8 }
-.choice:disabled small { color: inherit }
+.choice:disabled { border-color: var(--rule); background: none; color: var(--faint); opacity: 0.8 }
+.choice.closed { border-style: dashed }
+.choice.closed small { color: inherit }
 
 .ask { margin: 0; font: 1.05rem/1.35 var(--serif) }
+.cold { color: var(--ice) }
 .hint { margin: 0; font-size: 0.8rem; line-height: 1.4; color: var(--faint) }
 .welcome { margin-bottom: 0.5rem; font-size: 0.9rem; color: #c5c9dc }
 

@@ -1,6 +1,6 @@
 // Whatever the player has to decide next.
 import ../game
-import ../rules/journey { Move }
+import ../rules/journey { Move, is_open }
 import ../rules/labels
 import ../rules/voice { say }
 import ../story/beliefs { Belief }
@@ -25,6 +25,9 @@ pub view Decision() {
       <Offer memory={memory}/>
     } else if game.journey.ending is not none {
       <Afterword/>
+    } else if game.owes_memory {
+      <p class="ask cold">"One slot is freezing. Choose a memory to erase."</p>
+      if game.journey.place != :door { <Ways/> }
     } else if game.journey.place == :door {
       <Deeds/>
     } else {
@@ -61,12 +64,13 @@ view Deeds() {
 }
 
 view Choice(move: Move, title: Str, gate: Belief?) {
-  live is_open = game.journey.allows(move)
+  live is_closed = not is_open(game.mind, gate)
   live destination = if move is :go(place) { some(place) } else { none }
 
   <button
     class="plain choice"
-    disabled={not @is_open}
+    class.closed={@is_closed}
+    disabled={not game.journey.allows(move)}
     on.click={game.play(move)}
     on.pointerenter={landscape.point_to(@destination)}
     on.pointerleave={landscape.point_to(none)}
@@ -76,20 +80,29 @@ view Choice(move: Move, title: Str, gate: Belief?) {
     <span>{title}</span>
     if gate is some(belief) {
       <small>
-        if @is_open { "because “{belief.title}”" } else { "needs “{belief.title}”" }
+        if @is_closed { "needs “{belief.title}”" } else { "because “{belief.title}”" }
       </small>
     }
   </button>
 }
 
 view Offer(memory: Memory) {
+  live has_room = game.journey.allows(:keep)
+  live is_damaged = game.frozen > 0 or game.is_freezing
+
   <h3 class="eyebrow">"Something new: " <b>{memory.title}</b></h3>
   <Prospects memory={memory}/>
-  if game.mind.is_full() {
-    <p class="ask">"All eight slots are full. To keep this, choose a memory to erase."</p>
+  if not @has_room {
+    <p class="ask">
+      if @is_damaged { "Every slot that works is full." } else { "All eight slots are full." }
+      " To keep this, choose a memory to erase."
+    </p>
+  }
+  if game.is_freezing {
+    <p class="ask cold">"One slot is freezing. After this, I must give up a memory."</p>
   }
   <footer>
-    if not game.mind.is_full() {
+    if @has_room {
       <button class="keep" on.click={game.play(:keep)}>"Keep it"</button>
     }
     <button on.click={game.play(:let_pass)}>"Let it pass"</button>

@@ -10,7 +10,7 @@
 /* These have margins in place of a gap, so that each is centered in a ninth of the width. */
 .slots li { margin: 0 0.2rem; animation: appear 0.8s }
 
-.slot, .vacant, .offered, .tally {
+.slot, .vacant, .frozen, .offered, .tally {
   position: relative;
   display: flex;
   flex-direction: column;
@@ -35,15 +35,26 @@
 }
 
 .choosing .slot { border-color: #b98f5a }
+.freezing .slot { border-color: var(--ice); box-shadow: inset 0 0 0.8rem #8fd0ff66; animation: chill 1.4s infinite alternate }
 .slots .slot:hover, .slots .slot[aria-pressed="true"] { border-color: var(--loss) }
 .slot[aria-pressed="true"] { background: linear-gradient(#54303a, #261a2b); box-shadow: 0 0 1rem #ff8a7855 }
 
 .vacant { border: 1px dashed var(--rule); color: #7d84a4 }
+
+.frozen {
+  border: 1px solid #dff2ff;
+  background:
+    linear-gradient(125deg, transparent 18%, #ffffff66 18% 24%, transparent 24% 30%, #ffffff44 30% 33%, transparent 33%),
+    linear-gradient(#b5e0fb, #6fa9d6);
+  box-shadow: inset 0 0 0.7rem #ffffffcc;
+  color: #10294a;
+}
+
 .tally { gap: 0.1rem; font: 0.7rem/1.3 var(--mono); color: var(--faint) }
 .tally b { font: 1.3rem var(--serif); color: var(--ink) }
 
 .offered { background: var(--memory); color: #1c1220; box-shadow: 0 0 1.6rem #f5c47c66 }
-.slots .offered :global(svg) { color: inherit }
+.slots :is(.offered, .frozen) :global(svg) { color: inherit }
 
 .offered small {
   position: absolute;
@@ -56,10 +67,12 @@
   color: inherit;
 }
 
+@keyframes chill { to { box-shadow: inset 0 0 1.4rem #8fd0ffaa } }
+
 @media (max-width: 42rem) {
   .slots { grid-template-columns: repeat(5, minmax(0, 1fr)); grid-auto-rows: 3.7rem; row-gap: 0.4rem }
   .offered, .tally { grid-area: 1 / 5 / 3 }
-  .slot, .vacant, .offered { gap: 0.15rem; font-size: 0.8rem; line-height: 1 }
+  .slot, .vacant, .frozen, .offered { gap: 0.15rem; font-size: 0.8rem; line-height: 1 }
   .slots :global(svg) { width: 1.15rem; height: 1.15rem }
 }
 
@@ -72,6 +85,6 @@
   }
 
   .offered, .tally { grid-area: auto }
-  .slot, .vacant, .offered { gap: 0.1rem; padding: 0; font-size: 0.8rem; line-height: 1 }
+  .slot, .vacant, .frozen, .offered { gap: 0.1rem; padding: 0; font-size: 0.8rem; line-height: 1 }
   .slots :global(svg) { width: 1rem; height: 1rem }
 }

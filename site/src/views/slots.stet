@@ -8,18 +8,21 @@ import ./decision
 
 pub view Slots() {
   live held = game.mind.memories
+  live working = capacity - game.frozen
 
   <ul
     class="slots"
     aria-label="My memories"
-    class.choosing={game.offer is not none and game.mind.is_full()}
+    class.choosing={game.offer is not none and not game.journey.allows(:keep)}
+    class.freezing={game.is_freezing}
   >
     for memory in @held { <li><Slot memory={memory}/></li> }
-    for slot in @held.size..capacity { <li class="vacant">"Empty"</li> }
+    for slot in @held.size..@working { <li class="vacant">"Empty"</li> }
+    for slot in @working..capacity { <li class="frozen"><Icon name={icons.thermometer_snowflake}/>"Frozen"</li> }
     if game.offer is some(memory) {
       <li class="offered"><small>"New"</small><Icon name={icon(memory)}/>{memory.title}</li>
     } else {
-      <li class="tally"><b>"{@held.size} of {capacity}"</b>" memories"</li>
+      <li class="tally"><b>"{@held.size} of {@working}"</b>" memories"</li>
     }
   </ul>
 }

@@ -28,7 +28,7 @@ pub view Scene() {
       if @place.memory is some(memory) and game.mind.holds(memory) {
         <p class="recollection">{say(game.mind, recollection(memory))}</p>
       }
-      if @place == :door { <Explanation/> }
+      if @place == :door and not game.is_freezing { <Explanation/> }
     }
   </section>
 }
