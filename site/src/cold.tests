@@ -1,12 +1,26 @@
 // The cold descent, as the player sees it.
 import test_tabs { BrowserTab, css, wait }
 
-import ./player { erase, open_game, resume, resume_cold, to_the_cold_door, to_the_door, walk, way }
+import ./player {
+  erase, open_game, resume, resume_cold, to_the_cold_door, to_the_door, walk, walk_and_keep,
+  walk_and_trade, way,
+}
 import ./rules/journey { Move }
+import ./scene/camera { Camera }
+import ./scene/geometry { Point }
+import ./scene/terrain
 
 with test_tabs
 
 const choose = "One slot is freezing. Choose a memory to erase."
+const forewarning = "One slot is freezing. After this, I must give up a memory."
+const full = "Every slot that works is full. To keep this, choose a memory to erase."
+
+fn open_cold_game() -> BrowserTab {
+  tab = open_game()
+  tab.click("Cold descent")
+  tab
+}
 
 fn tally(tab: BrowserTab) -> Text { tab.texts(css(".tally b")).join(" ") }
 
@@ -79,4 +93,124 @@ test "at the door, the explanation and the deeds wait for the erasure" {
   expect tab.count(css(".explanation")) == 1 and tab.count(css(".choice")) == 4
   expect tab.texts(css(".slots li"))[4..]
     == ["Frost", "Frozen", "Frozen", "Frozen", "5 of 5 memories"]
+}
+
+fn click_solar_farm(tab: BrowserTab) {
+  wait(1s)
+  box = tab.bounding_box(css("canvas"))
+  camera = Camera(box.width, box.height, 5.0 / 9.0, 0.0)
+  spot = camera.to_screen(terrain.site(:panels) + Point(0.0, -15.0))
+  tab.point_at(css("canvas"), spot.x, spot.y)
+  tab.pointer_down()
+  tab.pointer_up()
+  wait(2500ms)
+}
+
+fn walk_and_pass(tab: BrowserTab, number: Int) {
+  walk(tab, number)
+  tab.click("Let it pass")
+}
+
+test "a trade doesn't pay the cold, and no way can be taken until it's paid" {
+  set_time_limit(180s)
+  tab = open_cold_game()
+  walk_and_keep(tab, 2)
+  walk_and_keep(tab, 1)
+  walk_and_trade(tab, 1, "The fall")
+  walk_and_trade(tab, 3, "Work order")
+  walk(tab, 2)
+  expect tab.texts(css(".ask")) == [full, forewarning]
+  erase(tab, "Sunrise")
+  for _ in 0..2 {
+    click_solar_farm(tab)
+    expect tally(tab) == "8 of 8" and tab.texts(css(".ask")) == [choose]
+    expect tab.texts(css("h2")) == ["My mirror"] and not narration(tab).contains("A slot")
+    expect tab.texts(way(2)) == ["Solar farm"] and tab.is_disabled(way(2))
+    tab.reload()
+  }
+
+  erase(tab, "The map")
+  expect tally(tab) == "7 of 7" and tab.texts(css(".frozen")) == ["Frozen"]
+  expect narration(tab).ends_with("A slot has frozen.") and tab.is_enabled(way(2))
+  click_solar_farm(tab)
+  expect tab.texts(css("h2")) == ["Rows of slanted slabs"]
+}
+
+test "a robot that's full at every freezing stop gives up three memories" {
+  set_time_limit(180s)
+  tab = open_game()
+  resume_cold(tab, to_the_cold_door[..11])
+  walk(tab, 2)
+  expect not tab.is_visible("Keep it") and tab.texts(css(".ask")) == [full]
+  erase(tab, "A promise")
+  walk_and_pass(tab, 2)
+  erase(tab, "My name")
+  walk_and_pass(tab, 2)
+  walk(tab, 1)
+  expect not tab.has_text(css("main"), "I came because") and tab.count(css(".choice")) == 0
+  tab.click("Frost")
+  expect tab.is_visible("I would no longer think of “Fit the spare cell” or “Open my chest”.")
+  erase(tab, "My face")
+  expect tally(tab) == "5 of 5"
+  expect tab.texts(css(".explanation p"))[..2]
+    == ["I am a machine.", "I came because Ilse is cold, and I am carrying the heat."]
+  expect last_words(tab).ends_with(
+    "There are 5 gaps in my account. I hope that they were small. "
+      + "The cold took three slots, and three memories."
+  )
+  expect tab.texts(css(".choice span"))
+    == ["Fit the spare cell", "Knock three times", "Call out", "Wait by the door"]
+}
+
+test "a free slot freezes on arrival, and only the door asks for a memory" {
+  set_time_limit(180s)
+  tab = open_cold_game()
+  for number in [1, 2, 2, 2] { walk_and_pass(tab, number) }
+  walk(tab, 1)
+  expect tab.count(css(".frozen")) == 1 and narration(tab).ends_with("A slot has frozen.")
+  expect tab.is_visible("Keep it") and tab.count(css(".ask")) == 0
+  tab.click("The fall")
+  expect tab.texts(css(".consequences li")).last() == "There is room for both."
+  tab.click("Put it back")
+  tab.click("Let it pass")
+  walk_and_pass(tab, 2)
+  walk(tab, 2)
+  expect tab.count(css(".frozen")) == 2 and narration(tab).ends_with("A slot has frozen.")
+  expect not tab.is_visible("Keep it") and tab.texts(css(".ask")) == [full]
+  tab.click("The fall")
+  expect not tab.is_visible("There is room for both.")
+  tab.click("Put it back")
+  tab.click("Let it pass")
+  walk_and_pass(tab, 2)
+  walk(tab, 1)
+  expect tab.is_visible(choose)
+  erase(tab, "The fall")
+  expect tab.is_visible("I came because Corvane would like its records.")
+  expect last_words(tab).ends_with("The cold took three slots, and one memory.")
+}
+
+test "the switch keeps what was erased at the rim, and is gone once the robot leaves" {
+  set_time_limit(180s)
+  tab = open_game()
+  expect not tab.is_checked("Cold descent")
+    and tab.is_visible("Three slots will freeze on the way.")
+  erase(tab, "The fall")
+  tab.click("Cold descent")
+  expect tab.is_checked("Cold descent") and tally(tab) == "5 of 8"
+  tab.click(way(1))
+  always(
+    () => not tab.has_text(css("main"), "Cold descent")
+      and not tab.has_text(css("main"), "slot is freezing"),
+    () => {
+      wait(2500ms)
+      for number in [2, 2, 2, 1, 2, 2, 2, 1] {
+        tab.click("Let it pass")
+        walk(tab, number)
+      }
+    },
+  )
+  expect last_words(tab).ends_with("The cold took three slots. They were empty.")
+  tab.click("Start over")
+  tab.click("Go back")
+  expect tab.is_checked("Cold descent") and tally(tab) == "6 of 8"
 }

@@ -53,20 +53,26 @@ pub live forecast = match (@selected, @hovered) {
 pub fn play(move: Move) {
   if @is_walking or not @journey.allows(move) { return }
   before = copy @journey
-  if not save_moves(@save.value.moves + [move]) { return }
+  if not save_descent(@save.value.moves + [move], @journey.is_cold) { return }
   sound.accompany(before, @journey)
   if move is :go(_) { walk() }
 }
 
-pub fn start_over() { _ = save_moves([]) }
+pub fn start_over() { _ = save_descent([], @journey.is_cold) }
+
+// Below the rim, this would change what the moves so far had done.
+pub fn set_cold(is_cold: Bool) {
+  if @journey.place == :rim { _ = save_descent(copy @save.value.moves, is_cold) }
+}
 
 // A tab can miss another's moves, and its player then chose by a game that's no longer there. In
 // that case this only catches up, and returns false.
-fn save_moves(moves: List<Move>) -> Bool {
+fn save_descent(moves: List<Move>, is_cold: Bool) -> Bool {
   seen = copy @save.value
   is_saved = @save.change(it => {
     if it.moves != seen.moves or it.is_cold != seen.is_cold { return false }
     it.moves = copy moves
+    it.is_cold = is_cold
     if moves.last() is some(:finish(ending)) and not it.endings.has(ending) {
       it.endings.push(ending)
     }

@@ -144,3 +144,42 @@ test "an ending joins those found before, and they outlast a new descent" {
   expect tab.stored(:local, "descent")
     == json.encode(Save { endings: [:view, :records, :stillness] })
 }
+
+test "the switch is saved, and shared between tabs" {
+  (first, second) = (open_game(), open_game())
+  first.click("Cold descent")
+  expect second.is_checked("Cold descent")
+  second.reload()
+  expect second.is_checked("Cold descent")
+  second.press_in("Cold descent", "space")
+  expect not first.is_checked("Cold descent")
+
+  // The shortcuts still work while it has the focus.
+  second.press("1")
+  expect second.is_visible("Memory: A voice")
+}
+
+test "a tab that missed the switch doesn't set off in the wrong weather" {
+  tab = open_game()
+  newer = json.encode(Save { is_cold: true })
+  tab.store(:local, "descent", newer, is_heard: false)
+  tab.click(way(1))
+  expect tab.stored(:local, "descent") == newer and tab.is_checked("Cold descent")
+}
+
+test "the switch in a tab that missed a move only brings it up to date" {
+  tab = open_game()
+  moves: List<Move> = each(to_the_door, [Move.erase(:fall)])
+  newer = json.encode(Save { moves })
+  tab.store(:local, "descent", newer, is_heard: false)
+  tab.click("Cold descent")
+  expect tab.stored(:local, "descent") == newer and tab.count(css("input:checked")) == 0
+  expect tab.count(css(".slot")) == rules.replay(moves).mind.memories.size
+}
+
+test "a forged save can't get past a freezing slot" {
+  tab = open_game()
+  moves = to_the_door[..10] + [:go(:panels), :keep, :finish(:stillness)]
+  tab.store(:local, "descent", json.encode(Save { moves, is_cold: true }))
+  expect tab.count(css(".slot")) == 8 and tab.is_visible("1,150 m below the rim")
+}

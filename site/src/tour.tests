@@ -88,8 +88,8 @@ table names_kept(slot: Str) -> List<Text> {
 
 // The capitalized words of the page's own controls.
 const control_words = """
-  All Endings Erase Go How Its Lead Let Memories Memory New Nothing Put Room See Some Sound Start
-  What Which With
+  All Cold Endings Erase Go How Its Lead Let Memories Memory New Nothing Put Room See Some Sound
+  Start What Which With
   """
 
 fn forgotten_names(tab: BrowserTab) -> List<Text> {

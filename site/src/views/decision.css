@@ -40,6 +40,10 @@
 .hint { margin: 0; font-size: 0.8rem; line-height: 1.4; color: var(--faint) }
 .welcome { margin-bottom: 0.5rem; font-size: 0.9rem; color: #c5c9dc }
 
+.cold-switch { display: flex; flex-wrap: wrap; align-items: center; gap: 0 0.6rem; margin-bottom: 0.4rem }
+.cold-switch label { min-height: 1.5rem; align-items: center; font: 1.05rem/1.25 var(--serif) }
+.cold-switch :checked { background-color: var(--ice) }
+
 footer { display: flex; flex-wrap: wrap; gap: 0.5rem; margin-top: 0.3rem }
 footer button { flex: auto; min-height: 2.6rem; border: 1px solid #46507e; background: #1e2544; font-size: 0.88rem }
 footer :is(.keep, .erase) { flex-grow: 3; border-color: transparent; font-weight: 600; color: #1c1220 }
@@ -54,7 +58,8 @@ footer button:hover { filter: brightness(1.15) }
 @media (max-width: 60rem) {
   .decision { gap: 0.3rem; padding: 0.6rem 1rem 0.7rem }
   .welcome { margin-bottom: 0.1rem; font-size: 0.78rem }
-  .ask { font-size: 0.95rem }
+  .cold-switch { margin-bottom: 0 }
+  .ask, .cold-switch label { font-size: 0.95rem }
 }
 
 @media (orientation: landscape) and (max-width: 70rem) and (max-height: 30rem) {

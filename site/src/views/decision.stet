@@ -41,11 +41,28 @@ view Ways() {
     <p class="hint welcome">
       "Lead the robot down to the silent base. You choose its path, and what it forgets. Open any of its memories to see what rests on it."
     </p>
+    <ColdSwitch/>
   }
   <h3 class="eyebrow">"Which way down?"</h3>
   for place in game.journey.ways_down() {
     <Choice move={:go(place)} title={labels.title(game.journey, place)} gate={place.gate}/>
   }
+}
+
+view ColdSwitch() {
+  <div class="cold-switch">
+    <label>
+      <input
+        type="checkbox"
+        role="switch"
+        aria-describedby="cold-hint"
+        checked={game.journey.is_cold}
+        on.change={game.set_cold(checked)}
+      />
+      "Cold descent"
+    </label>
+    <p id="cold-hint" class="hint">"Three slots will freeze on the way."</p>
+  </div>
 }
 
 view Deeds() {
