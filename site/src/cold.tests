@@ -214,3 +214,31 @@ test "the switch keeps what was erased at the rim, and is gone once the robot le
   tab.click("Go back")
   expect tab.is_checked("Cold descent") and tally(tab) == "6 of 8"
 }
+
+fn do_deed(tab: BrowserTab, deed: Str) { tab.click(css(".choice span", text: deed)) }
+
+test "an ending that's reached in the cold stays marked, and the next descent is cold too" {
+  set_time_limit(180s)
+  tab = open_game()
+  resume_cold(tab, to_the_cold_door + [:erase(:reflection)])
+  do_deed(tab, "Fit the spare cell")
+  expect tab.is_visible("Endings found: 1 of 8, 1 in the cold")
+  expect tab.texts(css(".found")) == ["Warmth in the cold"]
+  tab.click("Go down again")
+  expect tally(tab) == "6 of 8" and tab.count(css(".frozen")) == 0
+  expect tab.is_checked("Cold descent")
+
+  tab.click("Cold descent")
+  walk_and_keep(tab, 2)
+  walk_and_keep(tab, 1)
+  for (number, title) in [(1, "The fall"), (3, "Work order"), (2, "Sunrise"), (2, "The map")] {
+    walk_and_trade(tab, number, title)
+  }
+
+  walk_and_pass(tab, 2)
+  walk_and_trade(tab, 2, "A promise")
+  walk(tab, 1)
+  do_deed(tab, "Fit the spare cell")
+  expect tab.is_visible("Endings found: 1 of 8, 1 in the cold")
+  expect tab.texts(css(".found")) == ["Warmth in the cold"]
+}

@@ -10,7 +10,13 @@ import ./sound
 import ./story/endings { Ending }
 import ./story/memories { Memory }
 
-data Save { moves: List<Move> = [], endings: List<Ending> = [], is_cold: Bool = false }
+data Save {
+  moves: List<Move> = [],
+  endings: List<Ending> = [],
+  is_cold: Bool = false,
+  cold_endings: List<Ending> = [],
+}
+
 Save is Json
 
 live save = storage.slot("descent", Save {}, on.outside_change: settle())
@@ -22,6 +28,7 @@ pub live journey = rules.replay(@save.value.moves, is_cold: @save.value.is_cold)
 pub live mind = @journey.mind
 pub live has_begun = not @save.value.moves.is_empty()
 pub live endings_found = Ending.all.filter(ending => @save.value.endings.has(ending))
+pub live found_in_cold = @endings_found.filter(ending => @save.value.cold_endings.has(ending))
 
 pub live is_walking = walk.running
 
@@ -73,8 +80,9 @@ fn save_descent(moves: List<Move>, is_cold: Bool) -> Bool {
     if it.moves != seen.moves or it.is_cold != seen.is_cold { return false }
     it.moves = copy moves
     it.is_cold = is_cold
-    if moves.last() is some(:finish(ending)) and not it.endings.has(ending) {
-      it.endings.push(ending)
+    if moves.last() is some(:finish(ending)) {
+      if not it.endings.has(ending) { it.endings.push(ending) }
+      if is_cold and not it.cold_endings.has(ending) { it.cold_endings.push(ending) }
     }
 
     true

@@ -1,6 +1,6 @@
 import test_tabs { css, wait }
 
-import ./player { erase, open_game, to_the_door, walk_and_keep, way }
+import ./player { erase, open_game, to_the_cold_door, to_the_door, walk_and_keep, way }
 import ./story/places { Place }
 
 with test_tabs
@@ -182,4 +182,27 @@ test "a forged save can't get past a freezing slot" {
   moves = to_the_door[..10] + [:go(:panels), :keep, :finish(:stillness)]
   tab.store(:local, "descent", json.encode(Save { moves, is_cold: true }))
   expect tab.count(css(".slot")) == 8 and tab.is_visible("1,150 m below the rim")
+}
+
+data OldSave { moves: List<Move>, endings: List<Ending> }
+OldSave is Json
+
+test "an old save's endings aren't marked, until one is reached again in the cold" {
+  tab = open_game()
+  older = OldSave { moves: to_the_door + [:finish(:warmth)], endings: [:view, :warmth] }
+  tab.store(:local, "descent", json.encode(older))
+  tab.reload()
+  expect tab.is_visible("Endings found: 2 of 8")
+  expect tab.texts(css(".found")) == ["Warmth", "The View"]
+
+  moves = to_the_cold_door + [:erase(:reflection)]
+  tab.store(:local, "descent", json.encode(Save {
+    moves,
+    endings: [:view, :warmth],
+    is_cold: true,
+  }))
+
+  tab.click(way(1))
+  expect tab.is_visible("Endings found: 2 of 8, 1 in the cold")
+  expect tab.texts(css(".found")) == ["Warmth in the cold", "The View"]
 }

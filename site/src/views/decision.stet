@@ -141,11 +141,17 @@ view OpenMemory(memory: Memory) {
 }
 
 view Afterword() {
-  <h3 class="eyebrow">"Endings found: {game.endings_found.size} of {Ending.all.size}"</h3>
+  <h3 class="eyebrow">
+    "Endings found: {game.endings_found.size} of {Ending.all.size}"
+    if not game.found_in_cold.is_empty() { ", {game.found_in_cold.size} in the cold" }
+  </h3>
   <ul class="endings">
     for ending in Ending.all {
       if game.endings_found.has(ending) {
-        <li class="found">{ending.title}</li>
+        <li class="found">
+          {ending.title}
+          if game.found_in_cold.has(ending) { " " <i class="cold">"in the cold"</i> }
+        </li>
       } else if ending.gate is some(belief) {
         <li>"needs “{belief.title}”"</li>
       } else {
