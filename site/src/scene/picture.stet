@@ -17,7 +17,7 @@ import ./targets
 import ./trails
 import ./weather
 
-pub fn draw(pen: Pen, camera: Camera, journey: Journey, motion: Motion, pointed: Place?) {
+pub fn draw(pen: Pen, camera: Camera, journey: Journey, frozen: Int, motion: Motion, pointed: Place?) {
   pen.line_cap = :round
   pen.line_join = :round
   backdrop.draw(pen, camera, motion.seconds)
@@ -36,7 +36,7 @@ pub fn draw(pen: Pen, camera: Camera, journey: Journey, motion: Motion, pointed:
     trails.draw_ways(pen, camera, journey, pointed, motion.seconds)
   }
 
-  draw_robot(pen, camera, journey, motion)
+  draw_robot(pen, camera, journey, frozen, motion)
   weather.draw(pen, camera, motion.seconds, motion.finale.snowfall)
   blend_into_page(pen, camera)
 }
@@ -60,13 +60,13 @@ fn draw_landmark(pen: Pen, camera: Camera, place: Place, clarity: F64) {
   })
 }
 
-fn draw_robot(pen: Pen, camera: Camera, journey: Journey, motion: Motion) {
+fn draw_robot(pen: Pen, camera: Camera, journey: Journey, frozen: Int, motion: Motion) {
   has_cell = journey.mind.holds(:cell) and journey.ending != :warmth
   figure.at(
     pen,
     camera.to_screen(motion.position()),
     camera.figure_scale(),
-    () => robot.draw(pen, motion, journey.mind.memories.size, has_cell),
+    () => robot.draw(pen, motion, journey.mind.memories.size, frozen, has_cell),
   )
 }
 

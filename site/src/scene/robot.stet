@@ -1,4 +1,5 @@
-// The robot. It has a lamp on its chest for each memory that it holds.
+// The robot. It has a lamp on its chest for each memory that it holds, and an ice-blue one for each
+// frozen slot.
 import browser
 
 import ../rules/mind { capacity }
@@ -8,6 +9,7 @@ import ./geometry { Color, Point, fraction, scatter }
 import ./motion { Motion }
 
 const lamplight = Color(0xffd98a)
+const ice = Color(0x8fd0ff)
 
 const body: [Part; _] = [
   (:strut, "M0 -30V-38"),
@@ -32,7 +34,7 @@ const spare_cell: [Part; _] = [
   (:lamp, "M-18 -30L-22 -23H-19L-20 -17L-16 -25H-19Z"),
 ]
 
-pub fn draw(pen: Pen, motion: Motion, memories: Int, has_cell: Bool) {
+pub fn draw(pen: Pen, motion: Motion, memories: Int, frozen: Int, has_cell: Bool) {
   power = 1.0 - motion.finale.drain
   if motion.finale.gaze > 0.0 { pen.scale(-1, 1) }
   pen.rotate(motion.tilt())
@@ -40,7 +42,8 @@ pub fn draw(pen: Pen, motion: Motion, memories: Int, has_cell: Bool) {
   figure.draw(pen, body, haze: Color(0x1b3050), tint: (1.0 - power) * 0.45)
   draw_wheels(pen, motion.position().x / 5.0)
   for slot in 0..capacity {
-    color = Color(0x4a4a63).toward(lamplight, if slot < memories { power } else { 0.0 })
+    working = Color(0x4a4a63).toward(lamplight, if slot < memories { power } else { 0.0 })
+    color = if slot < capacity - frozen { working } else { ice }
     brush.disc(
       pen,
       Point(-3.0 + F64(slot % 4) * 4.4, -26.8 + F64(slot / 4) * 4.6),

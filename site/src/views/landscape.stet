@@ -84,7 +84,7 @@ fn animate(canvas: HTMLCanvasElement) {
     last_frame = now
     (width, height) = fit(canvas, pen)
     camera = Camera(width, height, motion.depth(), motion.overview)
-    picture.draw(pen, camera, game.journey, motion, @pointed)
+    picture.draw(pen, camera, game.journey, game.frozen, motion, @pointed)
     areas = captions.draw(pen, camera, motion, @labeled, game.journey.route())
     @painted = Targets { pen, camera, captions: areas }
   }

@@ -1,9 +1,13 @@
 import test_tabs { BrowserTab, TestColor, css, wait }
 
-import ../player { carry_the_cell_down, erase, open_game, resume, to_the_door, walk_and_keep, way }
+import ../player {
+  carry_the_cell_down, erase, open_game, resume, resume_cold, to_the_cold_door, to_the_door,
+  walk_and_keep, way,
+}
 import ../rules/journey { Move }
 import ../scene/base
 import ../scene/camera { Camera }
+import ../scene/geometry { Point }
 import ../scene/terrain
 import ../story/places { Place }
 
@@ -92,6 +96,33 @@ test "the robot's sixth lamp goes out when it's down to five memories" {
   erase(tab, "Sunrise")
   wait(1s)
   expect color(tab, -66.6, -15.2).r < 110 and color(tab, -71.0, -15.2).r > 180
+}
+
+// The lamps on the robot's chest: "o" is lit, "*" is ice-blue and "." is dark.
+fn lamps(tab: BrowserTab, place: Place) -> Text {
+  wait(1s)
+  box = tab.bounding_box(css("canvas"))
+  camera = Camera(box.width, box.height, F64(place.ledge) / 9.0, 0.0)
+  foot = camera.to_screen(terrain.trail(place, place, 1.0))
+  List
+    .filled_by(8, slot => {
+      spot = foot
+        + Point(-3.0 + F64(slot % 4) * 4.4, -26.8 + F64(slot / 4) * 4.6) * camera.figure_scale()
+      pixel = tab.color_at(css("canvas"), spot.x, spot.y)
+      if pixel.b > 200 and pixel.r < 180 { "*" } else if pixel.r > 180 { "o" } else { "." }
+    })
+    .join("")
+}
+
+test "the robot has an ice-blue lamp for each frozen slot" {
+  tab = open_game()
+  tab.set_reduced_motion(true)
+  resume_cold(tab, to_the_cold_door[..10])
+  expect lamps(tab, :ice) == "oooooooo"
+  erase(tab, "The map")
+  expect lamps(tab, :ice) == "ooooooo*"
+  resume_cold(tab, to_the_cold_door + [:erase(:frost), :erase(:voice)])
+  expect lamps(tab, :door) == "oooo.***"
 }
 
 test "the spare cell lights the base, as far as its last window" {
