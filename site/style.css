@@ -90,6 +90,32 @@ dialog h2 { font: 400 1.5rem/1.2 var(--serif) }
   .decision { order: 3; position: sticky; bottom: 0 }
 }
 
+/* While a slot is freezing, the slots stay in reach too, so that the decision can't cover them. */
+@media (max-width: 60rem) and (height > 30rem) {
+  main:has(.freezing) {
+    --slots-height: 5.6rem;
+
+    .mind { display: contents }
+    .web { order: 1; margin: 0.5rem 0.8rem 0 }
+    .decision { bottom: var(--slots-height) }
+
+    .slots {
+      order: 4;
+      position: sticky;
+      bottom: 0;
+      z-index: 1;
+      grid-auto-rows: minmax(0, 1fr);
+      height: var(--slots-height);
+      padding: 0.6rem 0.8rem;
+      background: var(--night);
+    }
+  }
+}
+
+@media (max-width: 42rem) and (height > 30rem) {
+  main:has(.freezing) { --slots-height: 8.6rem }
+}
+
 /* On a phone held sideways, the picture and the slots stay put while the story scrolls past them.
    The beliefs come last, and end up on top of their slots. */
 @media (orientation: landscape) and (max-width: 70rem) and (max-height: 30rem) {
@@ -115,5 +141,5 @@ dialog h2 { font: 400 1.5rem/1.2 var(--serif) }
   /* At the door, nothing gets ahead of the robot's last words. */
   .decision:has(.deeds, .endings) { position: static }
 
-  .slots { grid-area: 1 / 1 / -1 / -1; align-self: end; position: sticky; bottom: 0 }
+  .slots { grid-area: 1 / 1 / -1 / -1; align-self: end; position: sticky; bottom: 0; z-index: 1 }
 }

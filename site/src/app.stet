@@ -13,9 +13,10 @@ import ./views/web { Web }
 // The canvas has no words but its captions.
 claim never uses brush.write except [captions.draw]
 
-// Each new scene is read from its top, wherever the player had scrolled to.
+// Each new scene is read from its top, wherever the player had scrolled to. So is one whose slot
+// asks for a memory, or has just been given one.
 task show_scene {
-  restart on game.journey.place, game.journey.ending
+  restart on game.journey.place, game.journey.ending, game.owes_memory
 
   Window.scroll("narration", 0, 0)
   Window.scroll("html", 0, 0)

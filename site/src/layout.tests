@@ -1,10 +1,12 @@
-// What a phone that's held sideways has in view. No other layout has so little room.
+// What a phone has in view, mostly when it's held sideways. No other layout has so little room.
 import test_tabs { BrowserTab, css, wait }
 
-import ./player { open_game, resume, to_the_door, walk, walk_and_keep, way }
+import ./player {
+  open_game, resume, resume_cold, to_the_cold_door, to_the_door, walk, walk_and_keep, way,
+}
 import ./rules/explanation
 import ./rules/forecast
-import ./rules/journey { Journey }
+import ./rules/journey { Journey, replay }
 import ./rules/labels
 import ./rules/playthroughs { Position, positions }
 import ./scene/camera { Camera }
@@ -17,6 +19,7 @@ import ./story/places { Place }
 with test_tabs
 
 const sideways = [(844, 390), (667, 375)]
+const upright = [(390, 800), (375, 667)]
 
 type Phone { tab: BrowserTab, width: F64, height: F64 }
 
@@ -102,8 +105,8 @@ test "sideways, the door shows the robot and its answer, and each deed can be do
   }
 }
 
-fn drawn_positions(descents: Size) -> List<Position> {
-  List.filled_by(descents, seed => seed).flat_map(seed => positions(seed))
+fn drawn_positions(descents: Size, is_cold: Bool = false) -> List<Position> {
+  List.filled_by(descents, seed => seed).flat_map(seed => positions(seed, is_cold: is_cold))
 }
 
 // Roughly how much room the decision needs.
@@ -113,7 +116,7 @@ fn wordiness(journey: Journey) -> Int {
 }
 
 fn Phone.expect_stop_in_view(self, stop: Position) {
-  resume(@tab, stop.moves)
+  if stop.journey.is_cold { resume_cold(@tab, stop.moves) } else { resume(@tab, stop.moves) }
   expect not @tab.overflows_horizontally(css("html, .slot"))
   @expect_robot_in_view(stop.journey.place)
   @expect_in_view(css(".slots"))
@@ -121,7 +124,8 @@ fn Phone.expect_stop_in_view(self, stop: Position) {
   // The narration's first two lines.
   prose = @tab.bounding_box(css(".prose"))
   @expect_part_in_view(css(".prose"), Point {}, Point(prose.width, min(prose.height, 38.0)))
-  @expect_in_view(css(if stop.journey.place == :door { ".answer" } else { ".decision" }))
+  has_answer = stop.journey.place == :door and not stop.journey.is_freezing()
+  @expect_in_view(css(if has_answer { ".answer" } else { ".decision" }))
 }
 
 test "sideways, every stop is in view, with its wordiest offer and its wordiest ways" {
@@ -206,4 +210,113 @@ test "sideways, a warning is shown whole when the decision had been half scrolle
     phone.expect_in_view(css(".decision"))
     tab.tap("Put it back")
   }
+}
+
+test "on any phone, the switch is in view at the rim" {
+  phone = open_phone(each(sideways[..] + upright[..]))
+  for part in [".cold-switch label", ".cold-switch .hint", ".decision"] {
+    phone.expect_in_view(css(part))
+  }
+
+  phone.tab.tap("Cold descent")
+  expect phone.tab.is_checked("Cold descent")
+}
+
+fn Phone.expect_freezing_in_view(self) {
+  page = @tab.bounding_box(css("main"))
+  @expect_in_view(css(".ask.cold"))
+  for slot in 1..=@tab.count(css(".slot")) {
+    @expect_in_view(css(".slots li:nth-child({slot}) .slot"))
+  }
+
+  // These stay put, so only the page would show that a cover had been scrolled off them.
+  expect @tab.bounding_box(css("main")) == page
+}
+
+test "on any phone, a freezing slot's message is in view with all eight memories" {
+  set_time_limit(120s)
+  phone = open_phone(each(sideways[..] + upright[..]))
+  tab = phone.tab
+  resume_cold(tab, [
+    :go(:mast), :keep, :go(:tracks), :let_pass, :go(:gully), :keep, :go(:signpost), :let_pass,
+  ])
+  walk(tab, 1)
+  phone.expect_freezing_in_view()
+
+  // It has to be in view however far the page was scrolled while the offer waited.
+  tab.scroll_by(css(".slots"), 0.0, tab.bounding_box("Let it pass").y - 10.0)
+  tab.tap("Let it pass")
+  expect tab.count(css(".slot")) == 8
+  phone.expect_freezing_in_view()
+}
+
+// The wordiest offer and the wordiest ways at each stop where a slot can be freezing.
+fn freezing_stops() -> List<Position> {
+  drawn = drawn_positions(200, is_cold: true).filter(at => at.journey.is_freezing())
+  stops = Place.all.flat_map(
+    place => [true, false].filter_map(
+      has_offer => drawn
+        .filter(at => at.journey.place == place and (at.journey.offer is not none) == has_offer)
+        .max_by(at => wordiness(at.journey))
+    )
+  )
+
+  // Five of the places have an offer, and the door has none.
+  expect stops.size == 11
+  stops
+}
+
+test "sideways, every freezing stop is in view" {
+  set_time_limit(300s)
+  phone = open_phone(each(sideways))
+  for stop in freezing_stops() { phone.expect_stop_in_view(stop) }
+}
+
+test "upright, every freezing stop has its decision and its slots in view" {
+  set_time_limit(300s)
+  phone = open_phone(each(upright))
+  for stop in freezing_stops() {
+    resume_cold(phone.tab, stop.moves)
+    for part in [".decision", ".slots"] { phone.expect_in_view(css(part)) }
+  }
+}
+
+test "sideways, every answer is in view at the door once its slot has frozen" {
+  set_time_limit(300s)
+  phone = open_phone(each(sideways))
+
+  // The first two motives need every slot that's left, so random play doesn't find them.
+  planned = [Memory.reflection, :cell].map(memory => {
+    moves = to_the_cold_door + [:erase(memory)]
+    Position { journey: replay(moves, is_cold: true), moves }
+  })
+
+  paid = planned + drawn_positions(500, is_cold: true)
+    .filter(at => at.journey.frozen() == 3 and at.journey.ending is none)
+  for motive in Motive.all {
+    stop = paid.first_where(at => explanation.motive_of(at.journey.mind) == motive)
+    phone.expect_stop_in_view(stop else panic("some descent has this motive"))
+  }
+
+  // The erasure brings the answer into view, wherever the page had been scrolled to.
+  resume_cold(phone.tab, to_the_cold_door)
+  phone.tab.tap("Frost")
+  phone.expect_in_reach(css("footer"))
+  phone.tab.tap("Erase it")
+  phone.expect_in_view(css(".answer"))
+}
+
+test "a gap in the account passes behind the slots" {
+  (size, title) = each(((667, 375), "My face"), ((375, 667), "My name"))
+  tab = open_phone(size).tab
+  resume_cold(tab, to_the_cold_door[..14])
+  wait(4s)
+  (gap, slot) = (css(".account .gap:first-of-type"), css(".slot", text: title))
+  tab.scroll_by(css(".slots"), 0.0, tab.bounding_box(gap).y - tab.bounding_box(slot).y - 10.0)
+  box = tab.bounding_box(gap)
+  expect box.overlaps(tab.bounding_box(slot))
+  tab.point_at(slot, 30.0, box.y + 3.0 - tab.bounding_box(slot).y)
+
+  // It didn't have to be scrolled out of the way.
+  expect tab.bounding_box(gap) == box
 }
