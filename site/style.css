@@ -69,7 +69,7 @@ h1 { margin: 0 auto 0 0; font: italic 400 1.6rem/1.2 var(--serif); letter-spacin
 .recollection { margin: 0; font: italic 1.05rem/1.35 var(--serif); color: var(--memory) }
 
 dialog { border: 1px solid var(--rule); background: var(--panel); color: var(--ink) }
-dialog h2 { font: 400 1.5rem/1.2 var(--serif) }
+dialog h2 { font: 400 1.5rem/1.2 var(--serif); outline: none }
 
 @keyframes appear { from { opacity: 0 } }
 

@@ -320,3 +320,13 @@ test "a gap in the account passes behind the slots" {
   // It didn't have to be scrolled out of the way.
   expect tab.bounding_box(gap) == box
 }
+
+test "on any phone, the help opens at its top, and explains the cold" {
+  phone = open_phone(each(sideways[..] + upright[..]))
+  tab = phone.tab
+  tab.tap("How to play")
+  phone.expect_in_view(css("dialog h2"))
+  expect tab.has_text(css("dialog"), "“Cold descent”")
+  tab.tap("Close")
+  expect tab.count(css("dialog")) == 0
+}
