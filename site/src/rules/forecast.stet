@@ -82,23 +82,6 @@ pub fn of(now: Journey, move: Move) -> Forecast {
       == (now.place == :door and ending.gate is some(belief) and result.lost.has(belief))
   }
 
-  // So a player who pays the cold is warned of any choice that another memory would have left.
-  claim every other: Memory {
-    if move is :erase(_) and now.allows(move) and now.offer is none {
-      instead = played(now, :erase(other))
-      (every place: Place {
-        if instead.allows(:go(place)) and not then.allows(:go(place)) {
-          result.closed_ways.has(place)
-        }
-      })
-        and (every ending: Ending {
-          if instead.allows(:finish(ending)) and not then.allows(:finish(ending)) {
-            result.closed_endings.has(ending)
-          }
-        })
-    }
-  }
-
   var next = copy now, passed_up = copy now
   _ = next.play(move)
   _ = passed_up.play(:let_pass)
@@ -115,6 +98,17 @@ pub fn of(now: Journey, move: Move) -> Forecast {
         and is_open(now.mind, ending.gate)
         and not is_open(next.mind, ending.gate)
     ),
+  }
+}
+
+// A player who pays the cold is warned of each choice that erasing another memory would have left.
+pub proof fn paying_hides_no_loss(now: Journey, memory: Memory, other: Memory, choice: Move) {
+  require now.offer is none and now.allows(:erase(memory))
+  require played(now, :erase(other)).allows(choice)
+  require not played(now, :erase(memory)).allows(choice)
+  claim if of(now, :erase(memory)) returns warning {
+    (if choice is :go(place) { warning.closed_ways.has(place) })
+      and (if choice is :finish(ending) { warning.closed_endings.has(ending) })
   }
 }
 

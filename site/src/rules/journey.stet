@@ -23,17 +23,22 @@ pub type Journey {
   claim every step in @mind.argument { @told.has(step.belief) }
   claim has_no_repeat(@told)
   claim @offer is none or @offer == @place.memory
+  // What's on offer, or still to be found, is new. So a trade can't leave a slot free.
+  claim every place: Place {
+    if place.memory is some(memory) and (place.ledge > @place.ledge or @offer == memory) {
+      not @mind.memories.has(memory)
+    }
+  }
   // The robot left the last stop with no more than it had room for, and ends the game that way too.
   claim @mind.memories.size <= room_on(@place.ledge - 1, @is_cold)
   claim @ending is none or @mind.memories.size <= room_on(@place.ledge, @is_cold)
   // The cold takes no more than one memory for each slot that has frozen.
   claim 0 <= @given_up <= 8 - max(room_on(@place.ledge, @is_cold), @mind.memories.size)
 
-// The ticket's numbers are written out, so that a change to `freezing_ledges` can't loosen the
-// rule.
+// The depths are written out, so that a change to `freezing_ledges` can't loosen the rule.
 spec fn room_on(ledge: Int, is_cold: Bool) -> Int {
   if not is_cold { return 8 }
-  if ledge == Place.door.ledge { return 5 }
+  if ledge >= Place.door.ledge { return 5 }
   if ledge * 230 >= 1610 { 6 } else if ledge * 230 >= 1150 { 7 } else { 8 }
 }
 
@@ -69,7 +74,7 @@ const freezing_ledges = [5, 7, 9]
 
 // How many slots the cold has taken by the time that the robot leaves a ledge.
 pub fn Journey.toll(self, ledge: Int) -> Int {
-  claim result == 8 - room_on(ledge, @is_cold) or ledge > Place.door.ledge
+  claim result == 8 - room_on(ledge, @is_cold)
 
   if @is_cold { freezing_ledges.count(freezing => freezing <= ledge) } else { 0 }
 }
@@ -217,6 +222,11 @@ pub fn Journey.play(edit self, move: Move) -> Bool {
 }
 
 fn Journey.keep_offer(edit self) {
+  proved require if @offer is not none {
+    @ending is none
+      and @mind.memories.size < min(room_on(@place.ledge - 1, @is_cold), 8 - @given_up)
+  }
+
   memory = @offer.take() else return
   _ = @mind.keep(memory)
   @told = with_new_beliefs(@told, @mind)

@@ -18,6 +18,8 @@ pub type Mind { pub readonly memories: List<Memory>, pub readonly argument: List
 
 // A mind with as many of these memories as fit.
 pub fn Mind.new(memories: [Memory]) -> Mind {
+  claim every memory in result.memories { memories.has(memory) }
+
   var mind = Mind { memories: [], argument: reasoning.argue([], reasons) }
   for memory in memories { _ = mind.keep(memory) }
   mind
@@ -77,6 +79,7 @@ pub fn Mind.erase(edit self, memory: Memory) {
   }
 
   claim every step in @argument { (old self).believes(step.belief) }
+  claim @memories.size == old @memories.size - if old @holds(memory) { 1 } else { 0 }
 
   slot = @memories.find(memory) else return
   _ = @memories.remove(slot)

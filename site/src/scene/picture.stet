@@ -17,7 +17,14 @@ import ./targets
 import ./trails
 import ./weather
 
-pub fn draw(pen: Pen, camera: Camera, journey: Journey, frozen: Int, motion: Motion, pointed: Place?) {
+pub fn draw(
+  pen: Pen,
+  camera: Camera,
+  journey: Journey,
+  frozen: Int,
+  motion: Motion,
+  pointed: Place?,
+) {
   pen.line_cap = :round
   pen.line_join = :round
   backdrop.draw(pen, camera, motion.seconds)

@@ -18,7 +18,9 @@ pub view Slots() {
   >
     for memory in @held { <li><Slot memory={memory}/></li> }
     for slot in @held.size..@working { <li class="vacant">"Empty"</li> }
-    for slot in @working..capacity { <li class="frozen"><Icon name={icons.thermometer_snowflake}/>"Frozen"</li> }
+    for slot in @working..capacity {
+      <li class="frozen"><Icon name={icons.thermometer_snowflake}/>"Frozen"</li>
+    }
     if game.offer is some(memory) {
       <li class="offered"><small>"New"</small><Icon name={icon(memory)}/>{memory.title}</li>
     } else {
