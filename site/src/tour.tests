@@ -2,7 +2,7 @@
 // whole page for a name that it has no memory of. Another tour takes every way by its picture.
 import test_tabs { BrowserTab, css, wait }
 
-import ./player { open_game, resume }
+import ./player { open_game, resume, resume_cold, to_the_cold_door }
 import ./rules/explanation
 import ./rules/journey { Journey, Move, replay }
 import ./rules/labels
@@ -88,8 +88,8 @@ table names_kept(slot: Str) -> List<Text> {
 
 // The capitalized words of the page's own controls.
 const control_words = """
-  All Cold Endings Erase Go How Its Lead Let Memories Memory New Nothing Put Room See Some Sound
-  Start What Which With
+  After All Choose Cold Endings Erase Every Frozen Go How Its Lead Let Memories Memory New Nothing
+  Put Room See Some Sound Start To What Which With
   """
 
 fn forgotten_names(tab: BrowserTab) -> List<Text> {
@@ -157,6 +157,17 @@ test "no ending shows a forgotten name" {
       expect tab.texts(css(".explanation p"))
         == [said.greeting, said.answer, "{said.evidence} {said.remainder}".trim()]
     }
+  }
+}
+
+test "nothing that the cold adds to the page has a forgotten name" {
+  set_time_limit(120s)
+  tab = open_game()
+  moves = to_the_cold_door + [:erase(:glove)]
+  for size in 9..=moves.size {
+    resume_cold(tab, moves[..size])
+    journey = replay(moves[..size], is_cold: true)
+    expect_page(tab, journey, narration.scene(journey))
   }
 }
 
