@@ -74,7 +74,7 @@ dialog h2 { font: 400 1.5rem/1.2 var(--serif); outline: none }
 @keyframes appear { from { opacity: 0 } }
 
 @media (prefers-reduced-motion: reduce) {
-  main * { animation: none !important; transition: none !important }
+  main *, main *::after { animation: none !important; transition: none !important }
 }
 
 /* On a narrow screen the parts stack, and the decision stays in reach at the bottom. */

@@ -35,7 +35,17 @@
 }
 
 .choosing .slot { border-color: #b98f5a }
-.freezing .slot { border-color: var(--ice); box-shadow: inset 0 0 0.8rem #8fd0ff66; animation: chill 1.4s infinite alternate }
+.freezing .slot { border-color: var(--ice) }
+
+.freezing .slot::after {
+  content: "";
+  position: absolute;
+  inset: 0;
+  border-radius: inherit;
+  box-shadow: inset 0 0 1rem #8fd0ff88;
+  animation: chill 1.4s infinite alternate;
+}
+
 .slots .slot:hover, .slots .slot[aria-pressed="true"] { border-color: var(--loss) }
 .slot[aria-pressed="true"] { background: linear-gradient(#54303a, #261a2b); box-shadow: 0 0 1rem #ff8a7855 }
 
@@ -67,7 +77,7 @@
   color: inherit;
 }
 
-@keyframes chill { to { box-shadow: inset 0 0 1.4rem #8fd0ffaa } }
+@keyframes chill { to { opacity: 0.35 } }
 
 @media (max-width: 42rem) {
   .slots { grid-template-columns: repeat(5, minmax(0, 1fr)); grid-auto-rows: 3.7rem; row-gap: 0.4rem }
