@@ -242,3 +242,18 @@ test "an ending that's reached in the cold stays marked, and the next descent is
   expect tab.is_visible("Endings found: 1 of 8, 1 in the cold")
   expect tab.texts(css(".found")) == ["Warmth in the cold"]
 }
+
+test "after a cold descent, she tells the robot five things at a time" {
+  tab = open_game()
+  moves = to_the_cold_door + [:erase(:reflection)]
+  resume_cold(tab, moves)
+  expect not tab.is_visible("If I keep this")
+  do_deed(tab, "Knock three times")
+  expect narration(tab).ends_with("Ilse tells me everything I have lost, five things at a time.")
+
+  // This robot holds five memories too, but has room for eight.
+  resume(tab, moves)
+  expect tally(tab) == "5 of 8"
+  do_deed(tab, "Knock three times")
+  expect narration(tab).ends_with("Ilse tells me everything I have lost, eight things at a time.")
+}

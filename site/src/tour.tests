@@ -151,7 +151,7 @@ test "no ending shows a forgotten name" {
       journey = replay(moves)
       expect_page(tab, journey, narration.scene(journey))
       tab.click(css(".choice span", text: ending.deed))
-      expect_page(tab, journey, narration.tell(journey.mind, epilogue(ending)))
+      expect_page(tab, journey, narration.tell(journey.mind, epilogue(ending, journey.is_cold)))
       expect tab.texts(css("h2")) == [ending.title]
       said = explanation.explain(journey)
       expect tab.texts(css(".explanation p"))

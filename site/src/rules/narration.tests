@@ -1,5 +1,5 @@
 import ../player { to_the_cold_door }
-import ../story/endings { epilogue }
+import ../story/endings { Ending, epilogue }
 import ./journey { Move, replay }
 
 fn sentences(moves: [Move]) -> List<Text> {
@@ -36,12 +36,18 @@ test "the scene changes under the robot when it forgets why it came there" {
 }
 
 test "an epilogue is told from what's left" {
-  expect tell(Mind([:voice, :glove, :promise]), epilogue(:warmth)).ends_with(
+  expect tell(Mind([:voice, :glove, :promise]), epilogue(:warmth, false)).ends_with(
     "it is the voice. “Ilse,” I say, and she sits down in the snow and laughs. I apologize about the tea."
   )
-  expect tell(Mind([]), epilogue(:warmth)).ends_with(
+  expect tell(Mind([]), epilogue(:warmth, false)).ends_with(
     "I would like to keep it. I ask what she is called. Her face does something. Then she tells me."
   )
+}
+
+test "the cold changes no epilogue but the one that counts the slots" {
+  changed = Ending.all.filter(ending => epilogue(ending, true) != epilogue(ending, false))
+  expect changed == [:company]
+  expect tell(Mind([]), epilogue(:company, true)).ends_with("starting with her name.")
 }
 
 test "a stop's narration tells of its own frozen slot, and only once it has frozen" {

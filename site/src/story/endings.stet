@@ -13,8 +13,8 @@ pub table Ending | gate: Belief? | deed: Str                | title: Str {
   stillness      | none          | "Wait by the door"       | "A Good Place to Stop"
 }
 
-pub table epilogue(ending: Ending) -> List<Line> {
-  :warmth    => [
+pub table epilogue(ending: Ending, is_cold: Bool) -> List<Line> {
+  :warmth    | _ => [
     line("The cell goes in with a click. Forty windows come on, one after another."),
     line("A woman in three coats opens the door."),
     given(
@@ -29,7 +29,7 @@ pub table epilogue(ending: Ending) -> List<Line> {
     ),
     given(:holding(:promise), "I apologize about the tea."),
   ]
-  :gift      => [
+  :gift      | _ => [
     line("It comes out easily. I have about a minute, and the socket is close."),
     line("Forty windows come on. The door opens, and a woman runs out with one bare hand."),
     given(
@@ -43,7 +43,7 @@ pub table epilogue(ending: Ending) -> List<Line> {
       otherwise: "She is dragging me inside, and saying something about sunlight.",
     ),
   ]
-  :company   => [
+  :company   | _ => [
     line("Three knocks come back. The door opens by the width of a face."),
     given(
       :holding(:letter),
@@ -57,11 +57,15 @@ pub table epilogue(ending: Ending) -> List<Line> {
     ),
     given(
       :knowing(:friend),
-      "Ilse tells me everything I have lost, eight things at a time.",
+      if is_cold {
+        "Ilse tells me everything I have lost, five things at a time."
+      } else {
+        "Ilse tells me everything I have lost, eight things at a time."
+      },
       otherwise: "She tells me everything I have lost, starting with her name.",
     ),
   ]
-  :answer    => [
+  :answer    | _ => [
     given(
       :knowing(:friend),
       "“Ilse,” I say, as loudly as I can. This is what I kept it for.",
@@ -74,7 +78,7 @@ pub table epilogue(ending: Ending) -> List<Line> {
       otherwise: "She says a short, silly word, twice. I think that it is mine.",
     ),
   ]
-  :home      => [
+  :home      | _ => [
     line("Left tread, right tread. The door knows me, and opens."),
     line("There is a corner with a worn floor. I back into it, and I fit."),
     given(:holding(:seedling), "Tomorrow I will bring the bean plant in."),
@@ -84,7 +88,7 @@ pub table epilogue(ending: Ending) -> List<Line> {
       otherwise: "Down the corridor, a cough. I had not thought that I might live with anyone.",
     ),
   ]
-  :view      => [
+  :view      | _ => [
     line("I turn my back on the door. The whole crater stands over me, full of stars."),
     given(:holding(:snow), "The snow that went up is coming down at last."),
     given(:holding(:song), "I play five notes at it, and make up a sixth."),
@@ -94,7 +98,7 @@ pub table epilogue(ending: Ending) -> List<Line> {
       otherwise: "Behind me, something taps. It goes well with the view.",
     ),
   ]
-  :records   => [
+  :records   | _ => [
     line("There is a port beside the door. The records take four seconds."),
     given(
       :knowing(:robot),
@@ -108,7 +112,7 @@ pub table epilogue(ending: Ending) -> List<Line> {
     ),
     line("Corvane thanks me for my service."),
   ]
-  :stillness => [
+  :stillness | _ => [
     line("I fold my arms away, and turn my lamp down. The frost is quite gentle."),
     given(
       :believing(:somebody),

@@ -52,7 +52,8 @@ test names_in {
 }
 
 fn whole_story() -> List<Text> {
-  var texts = List<Text>(), lines = Ending.all.flat_map(ending => epilogue(ending))
+  var texts = List<Text>()
+  var lines = Ending.all.flat_map(ending => epilogue(ending, false) + epilogue(ending, true))
   for memory in Memory.all {
     texts.push("{memory.title} {memory.mention} {recollection(memory)}")
   }
