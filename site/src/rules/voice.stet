@@ -51,6 +51,7 @@ fn say_word(mind: Mind, word: Str, starts_sentence: Bool) -> Text {
     else return word
   var said: Text = if starts_sentence { lost.opener } else { lost.stand_in }
   if word.bytes.last() is some(mark) and mark is '.' | ',' | ':' | '?' { said.push(Ascii(mark)) }
+  if word.ends_with(".”") { said.add(".”") }
   said
 }
 

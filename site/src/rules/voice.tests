@@ -25,7 +25,7 @@ test "a memory that's held is told word for word" {
 }
 
 test "a forgotten name takes nothing with it but its own word" {
-  (name, mark) = (each(Name.all), each(".", ",", ":", "?", ""))
+  (name, mark) = (each(Name.all), each(".", ",", ":", "?", ".”", ""))
   expect say(Mind([]), "Is it {name.spelling}{mark} I ask") == "Is it {name.stand_in}{mark} I ask"
   expect say(Mind([]), "Who? {name.spelling}{mark}") == "Who? {name.opener}{mark}"
 }
