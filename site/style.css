@@ -112,8 +112,27 @@ dialog h2 { font: 400 1.5rem/1.2 var(--serif); outline: none }
   }
 }
 
+/* An upright phone does the same while an offer waits, since its recollection would push the slots
+   under the decision. A wider window has room for that line, and threads that end at the slots. */
 @media (max-width: 42rem) and (height > 30rem) {
-  main:has(.freezing) { --slots-height: 8.6rem }
+  main:has(.freezing, .offered) {
+    --slots-height: 8.6rem;
+
+    .mind { display: contents }
+    .web { order: 1; margin: 0.5rem 0.8rem 0 }
+    .decision { bottom: var(--slots-height) }
+
+    .slots {
+      order: 4;
+      position: sticky;
+      bottom: 0;
+      z-index: 1;
+      grid-auto-rows: minmax(0, 1fr);
+      height: var(--slots-height);
+      padding: 0.6rem 0.8rem;
+      background: var(--night);
+    }
+  }
 }
 
 /* On a phone held sideways, the picture and the slots stay put while the story scrolls past them.
@@ -140,6 +159,9 @@ dialog h2 { font: 400 1.5rem/1.2 var(--serif); outline: none }
 
   /* At the door, nothing gets ahead of the robot's last words. */
   .decision:has(.deeds, .endings) { position: static }
+
+  /* A long warning would cover an offer's recollection however far the page was scrolled. */
+  main:has(.offered) .decision:has(.erase) { position: static }
 
   .slots { grid-area: 1 / 1 / -1 / -1; align-self: end; position: sticky; bottom: 0; z-index: 1 }
 }

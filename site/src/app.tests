@@ -138,10 +138,11 @@ test "random use never breaks the page" {
   expect tab.count(css(".slot")) <= 8
 }
 
-test "an experience is told only while it's held, and one that passes leaves nothing" {
+test "an experience is told only while it's offered or held, and one that passes leaves nothing" {
   tab = open_game()
   walk(tab, 2)
-  expect tab.count(css(".recollection")) == 0
+  expect tab.texts(css(".recollection"))
+    == ["Four letters, stitched in red on the cuff of a glove: someone."]
   tab.click("Keep it")
   expect tab.is_visible("Four letters, stitched in red on the cuff of a glove: Ilse.")
   erase(tab, "Her name")

@@ -116,7 +116,7 @@ fn wordiness(journey: Journey) -> Int {
 }
 
 fn Phone.expect_stop_in_view(self, stop: Position) {
-  if stop.journey.is_cold { resume_cold(@tab, stop.moves) } else { resume(@tab, stop.moves) }
+  @resume_at(stop)
   expect not @tab.overflows_horizontally(css("html, .slot"))
   @expect_robot_in_view(stop.journey.place)
   @expect_in_view(css(".slots"))
@@ -304,6 +304,90 @@ test "sideways, every answer is in view at the door once its slot has frozen" {
   phone.expect_in_reach(css("footer"))
   phone.tab.tap("Erase it")
   phone.expect_in_view(css(".answer"))
+}
+
+// Scrolls the recollection's heading to the top of the window, where both have to be uncovered.
+fn Phone.expect_offer_in_reach(self) {
+  @expect_in_reach(css(".scene h3"))
+  @expect_in_view(css(".unkept"))
+}
+
+test "on any phone, an offer can be read while a slot is freezing, and hides no choice or memory" {
+  set_time_limit(120s)
+  phone = open_phone(each(sideways[..] + upright[..]))
+  resume_cold(phone.tab, [
+    :go(:mast), :keep, :go(:tracks), :keep, :go(:overlook), :let_pass, :go(:signpost), :let_pass,
+  ])
+  walk(phone.tab, 1)
+  expect phone.tab.count(css(".slot")) == 8
+  phone.expect_freezing_in_view()
+  phone.expect_in_view("Let it pass")
+  phone.expect_offer_in_reach()
+}
+
+// Each place's offers, as they came up in play.
+fn offers_by_place() -> List<List<Position>> {
+  drawn = drawn_positions(200).filter(at => at.journey.offer is not none)
+  Place.all
+    .filter(place => place.memory is not none)
+    .map(place => drawn.filter(at => at.journey.place == place))
+}
+
+fn Phone.resume_at(self, stop: Position) {
+  if stop.journey.is_cold { resume_cold(@tab, stop.moves) } else { resume(@tab, stop.moves) }
+}
+
+test "on any phone, every offer can be read, and leaves the decision and the slots in view" {
+  set_time_limit(300s)
+  phone = open_phone(each(sideways[..] + upright[..]))
+  wordiest = offers_by_place()
+    .map(offers => offers.max_by(at => wordiness(at.journey)) else panic("a descent stops here"))
+  for stop in wordiest + freezing_stops().filter(at => at.journey.offer is not none) {
+    phone.resume_at(stop)
+    page = phone.tab.bounding_box(css("main"))
+    for part in [".decision", ".slots"] { phone.expect_in_view(css(part)) }
+    expect page.y == 0.0 and phone.tab.bounding_box(css("main")) == page
+    phone.expect_offer_in_reach()
+  }
+}
+
+test "on any phone, every offer can be read while a memory with a long warning is open" {
+  set_time_limit(300s)
+  phone = open_phone(each(sideways[..] + upright[..]))
+  for offers in offers_by_place() {
+    (stop, memory) = offers
+        .flat_map(at => at.journey.mind.memories.map(held => (at, held)))
+        .max_by(((at, held)) => warning_length(at.journey, held))
+      else panic("a descent stops here")
+    phone.resume_at(stop)
+    phone.tab.tap(css(".slot", text: memory.title))
+    for part in [".consequences", ".erase"] { phone.expect_in_view(css(part)) }
+    phone.expect_offer_in_reach()
+  }
+}
+
+test "sideways, the decision stays in view as one memory after another is compared with an offer" {
+  set_time_limit(120s)
+  phone = open_phone(each(sideways))
+  tab = phone.tab
+  resume(tab, [:go(:mast), :keep, :go(:tracks), :keep, :go(:overlook)])
+  for key in ["6", "1", "4", "escape", "1"] {
+    tab.press(key)
+    phone.expect_in_view(css(".decision"))
+  }
+
+  tab.tap(css(".erase"))
+  phone.expect_in_view(css(".decision"))
+  phone.expect_in_reach(css(".recollection"))
+}
+
+test "on a laptop, an offer and the open memory are both in view" {
+  laptop = open_phone((1280, 800))
+  resume(laptop.tab, [:go(:mast), :keep, :go(:tracks), :keep, :go(:overlook)])
+  laptop.tab.click("The fall")
+  for part in [".scene h3", ".unkept", ".decision .recollection"] {
+    laptop.expect_in_view(css(part))
+  }
 }
 
 test "a gap in the account passes behind the slots" {

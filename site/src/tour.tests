@@ -7,6 +7,7 @@ import ./rules/explanation
 import ./rules/journey { Journey, Move, replay }
 import ./rules/labels
 import ./rules/narration
+import ./rules/voice { say }
 import ./scene/camera { Camera }
 import ./scene/geometry { Point }
 import ./scene/landmarks
@@ -122,6 +123,8 @@ fn visit(tab: BrowserTab, place: Place, company: [Memory]) {
   expect_page(tab, journey, narration.scene(journey))
 
   memory = place.memory else return
+  expect tab.texts(css(".scene h3, .scene .unkept"))
+    == ["If I keep this", say(journey.mind, recollection(memory))]
   tab.click("Keep it")
   expect journey.play(:keep)
   tab.click(css(".slot", text: memory.title))

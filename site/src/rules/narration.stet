@@ -1,5 +1,6 @@
 // What the robot says. None of it is stored: it's all told afresh from the mind as it is now.
 import ../story/beliefs { Belief, reasons }
+import ../story/memories { recollection }
 import ../story/scenes
 import ../story/script { Ground, Line }
 import ./journey { Journey }
@@ -52,6 +53,17 @@ pub fn scene(journey: Journey) -> Text {
   seen = "{scenes.sight(journey.place)} {thought}"
   has_frozen = journey.frozen() > journey.toll(journey.place.ledge - 1)
   say(journey.mind, if has_frozen { "{seen.trim()} A slot has frozen." } else { seen.trim() })
+}
+
+pub data Experience { recollection: Text, is_kept: Bool }
+
+// What was found at this stop, while it's on offer or held. An offer isn't a memory yet, so a name
+// that only it would give is left out.
+pub fn experience(journey: Journey) -> Experience? {
+  memory = try journey.place.memory
+  is_kept = journey.mind.holds(memory)
+  if not is_kept and journey.offer is none { return none }
+  Experience { recollection: say(journey.mind, recollection(memory)), is_kept }
 }
 
 pub data Conclusion { because: Text, statement: Text }

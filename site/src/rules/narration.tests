@@ -35,6 +35,32 @@ test "the scene changes under the robot when it forgets why it came there" {
   expect scene(replay(moves + [:erase(:voice)])).ends_with("I wonder who the seat is for.")
 }
 
+fn offered(moves: [Move]) -> Text {
+  found = experience(replay(moves)) else panic("something is on offer")
+  expect not found.is_kept
+  found.recollection
+}
+
+test "an offer is told whole, but for a name that the robot has no memory of" {
+  expect offered([:go(:cairn)]) == "Four letters, stitched in red on the cuff of a glove: someone."
+
+  to_the_flats: List<Move> = [:go(:mast), :keep, :go(:tracks), :keep]
+  expect offered(to_the_flats + [:go(:gully)])
+    == "A robot like me, called the other one. It stopped while it was facing downhill."
+
+  above = to_the_flats + [:go(:gully), :let_pass]
+  expect offered(above + [:erase(:map), :go(:signpost)])
+    == "The sign said the base, 2 km. Under that, in paint: “Wipe your treads.”"
+  expect offered(above + [:go(:dish)])
+    == "A line in the accounts of Corvane: “Base, one. Rescue, not economical.”"
+
+  below = above + [:go(:tent), :erase(:fall), :go(:pipeline), :let_pass, :go(:panels), :let_pass]
+  expect offered(below + [:go(:rover)])
+    == "“I sent you up to the sun so you would last, Tuppence. Stay there. Love, someone.”"
+  expect offered(below + [:erase(:own_name), :go(:rover)])
+    == "“I sent you up to the sun so you would last, something. Stay there. Love, someone.”"
+}
+
 test "an epilogue is told from what's left" {
   expect tell(Mind([:voice, :glove, :promise]), epilogue(:warmth, false)).ends_with(
     "it is the voice. “Ilse,” I say, and she sits down in the snow and laughs. I apologize about the tea."

@@ -12,7 +12,11 @@ import ./landscape
 // The focus follows an opened memory, so that its buttons are one Tab away.
 pub fn open(memory: Memory) {
   game.toggle(memory)
-  if game.selected is not none { Window.focus("decision") }
+  if game.selected is none { return }
+  Window.focus("decision")
+
+  // That doesn't scroll if the focus was there already, as it is after a number key.
+  Window.scroll_into_view("decision")
 }
 
 pub view Decision() {

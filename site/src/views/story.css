@@ -2,6 +2,8 @@
 .scene > * { animation: appear 0.7s }
 h2 { margin: 0; font: 400 1.7rem/1.1 var(--serif); letter-spacing: 0 }
 .prose { margin: 0; font: 1.1rem/1.4 var(--serif) }
+.scene h3 { margin-top: 0.2rem }
+.recollection.unkept { color: #d9ccb4 }
 
 .explanation {
   display: grid;

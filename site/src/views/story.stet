@@ -3,9 +3,7 @@ import ../game
 import ../rules/explanation
 import ../rules/labels
 import ../rules/narration
-import ../rules/voice { say }
 import ../story/endings
-import ../story/memories { recollection }
 import ../story/scenes
 
 pub view Scene() {
@@ -25,8 +23,9 @@ pub view Scene() {
       <p class="eyebrow">"{@place.depth().with_commas()} m below the rim"</p>
       <h2>{labels.title(game.journey, @place)}</h2>
       <p class="prose">{narration.scene(game.journey)}</p>
-      if @place.memory is some(memory) and game.mind.holds(memory) {
-        <p class="recollection">{say(game.mind, recollection(memory))}</p>
+      if narration.experience(game.journey) is some(found) {
+        if not found.is_kept { <h3 class="eyebrow">"If I keep this"</h3> }
+        <p class="recollection" class.unkept={not found.is_kept}>{found.recollection}</p>
       }
       if @place == :door and not game.is_freezing { <Explanation/> }
     }
