@@ -5,7 +5,7 @@ import ../story/scenes
 import ../story/script { Ground, Line }
 import ./journey { Journey }
 import ./mind { Mind }
-import ./voice { is_sayable, knows, say }
+import ./voice { held_memory_is_sayable, is_sayable, knows, say }
 
 pub fn has_ground(mind: Mind, ground: Ground) -> Bool {
   match ground {
@@ -60,9 +60,27 @@ pub data Experience { recollection: Text, is_kept: Bool }
 // What was found at this stop, while it's on offer or held. An offer isn't a memory yet, so a name
 // that only it would give is left out.
 pub fn experience(journey: Journey) -> Experience? {
+  spec mind = journey.mind
+  claim if result is some(found) { is_sayable(mind, found.recollection) }
+
+  // Every offer can be read before it's answered, and none passes for a memory.
+  claim if journey.offer is some(offer) {
+    result == Experience { recollection: say(mind, recollection(offer)), is_kept: false }
+  }
+
+  // After that, it's told word for word while it's held, and otherwise not at all.
+  claim if journey.offer is none {
+    if journey.place.memory is some(found) and mind.memories.has(found) {
+      result == Experience { recollection: recollection(found), is_kept: true }
+    } else {
+      result is none
+    }
+  }
+
   memory = try journey.place.memory
   is_kept = journey.mind.holds(memory)
   if not is_kept and journey.offer is none { return none }
+  proof held_memory_is_sayable(mind, memory)
   Experience { recollection: say(journey.mind, recollection(memory)), is_kept }
 }
 

@@ -1,6 +1,8 @@
 import ../player { to_the_cold_door }
 import ../story/endings { Ending, epilogue }
+import ../story/names { Name }
 import ./journey { Move, replay }
+import ./playthroughs { wander }
 
 fn sentences(moves: [Move]) -> List<Text> {
   account(replay(moves))
@@ -59,6 +61,18 @@ test "an offer is told whole, but for a name that the robot has no memory of" {
     == "“I sent you up to the sun so you would last, Tuppence. Stay there. Love, someone.”"
   expect offered(below + [:erase(:own_name), :go(:rover)])
     == "“I sent you up to the sun so you would last, something. Stay there. Love, someone.”"
+}
+
+test "no offer loses a word that isn't a name" (seed: Int, is_cold: Bool) {
+  for journey in wander(seed, is_cold: is_cold) {
+    memory = journey.offer else continue
+    var words: Text = recollection(memory)
+    for name in Name.all.filter(name => not knows(journey.mind, name)) {
+      words = words.replace(name.spelling, name.stand_in)
+    }
+
+    expect experience(journey) == Experience { recollection: words, is_kept: false }
+  }
 }
 
 test "an epilogue is told from what's left" {

@@ -84,7 +84,10 @@ fn everything_said(journey: Journey) -> List<Text> {
     if passage.conclusion is some(both) { said += [both.because, both.statement] }
   }
 
-  if journey.ending is some(ending) { said.push(narration.tell(journey.mind, epilogue(ending, journey.is_cold))) }
+  if journey.ending is some(ending) {
+    said.push(narration.tell(journey.mind, epilogue(ending, journey.is_cold)))
+  }
+
   said
 }
 

@@ -2,7 +2,7 @@
 // and all text that has a name in it passes through here on its way to the page.
 import ../story/beliefs { Belief }
 import ../story/endings { Ending }
-import ../story/memories { Memory }
+import ../story/memories { Memory, recollection }
 import ../story/names { Name }
 import ./mind { Mind }
 
@@ -53,6 +53,15 @@ fn say_word(mind: Mind, word: Str, starts_sentence: Bool) -> Text {
   if word.bytes.last() is some(mark) and mark is '.' | ',' | ':' | '?' { said.push(Ascii(mark)) }
   if word.ends_with(".”") { said.add(".”") }
   said
+}
+
+// A memory is a source of each name that's written in it.
+pub proof fn held_memory_is_sayable(mind: Mind, memory: Memory) {
+  claim if mind.memories.has(memory) { is_sayable(mind, recollection(memory)) }
+
+  prove every name: Name {
+    if recollection(memory).contains(name.spelling) { name.sources.has(memory) }
+  }
 }
 
 // The page shows these as they're written, whatever the robot holds, so they can't have a name.

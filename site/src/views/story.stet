@@ -17,7 +17,9 @@ pub view Scene() {
     } else if game.journey.ending is some(ending) {
       <p class="eyebrow">"The end"</p>
       <h2>{ending.title}</h2>
-      <p class="prose">{narration.tell(game.mind, endings.epilogue(ending, game.journey.is_cold))}</p>
+      <p class="prose">
+        {narration.tell(game.mind, endings.epilogue(ending, game.journey.is_cold))}
+      </p>
       <Explanation/>
     } else {
       <p class="eyebrow">"{@place.depth().with_commas()} m below the rim"</p>
