@@ -142,7 +142,7 @@ test "an experience is told only while it's offered or held, and one that passes
   tab = open_game()
   walk(tab, 2)
   expect tab.texts(css(".recollection"))
-    == ["Four letters, stitched in red on the cuff of a glove: someone."]
+    == ["Four letters, stitched in red on the cuff of a glove: [name unread]."]
   tab.click("Keep it")
   expect tab.is_visible("Four letters, stitched in red on the cuff of a glove: Ilse.")
   erase(tab, "Her name")

@@ -77,10 +77,41 @@ test "an offer has a name in it only while the robot holds a memory of that name
   resume(tab, [:go(:mast), :let_pass, :go(:tracks), :let_pass, :go(:overlook), :let_pass])
   erase(tab, "The map")
   walk(tab, 2)
-  expect_offered(tab, "The sign said the base, 2 km. Under that, in paint: “Wipe your treads.”")
+  expect_offered(
+    tab,
+    "The sign said [name unread], 2 km. Under that, in paint: “Wipe your treads.”",
+  )
   expect not tab.screen().contains("Halcyon")
   tab.click("Keep it")
   expect_kept(tab, sign)
+}
+
+test "a name that only the offer would give is marked as unread, until it's kept" {
+  tab = open_game()
+  walk(tab, 2)
+  expect_offered(tab, "Four letters, stitched in red on the cuff of a glove: [name unread].")
+  expect not tab.screen().contains("Ilse")
+  tab.click("Keep it")
+  expect_kept(tab, "Four letters, stitched in red on the cuff of a glove: Ilse.")
+  walk(tab, 2)
+  tab.click("Let it pass")
+  walk(tab, 2)
+  expect_offered(
+    tab,
+    "A robot like me, called [name unread]. It stopped while it was facing downhill.",
+  )
+}
+
+test "the letter has the name that the robot holds, and marks the other as unread" {
+  tab = open_game()
+  resume(tab, [
+    :go(:mast), :let_pass, :go(:tracks), :keep, :go(:overlook), :keep, :go(:signpost), :let_pass,
+    :go(:pipeline), :let_pass, :go(:panels), :let_pass, :go(:rover),
+  ])
+  expect_offered(
+    tab,
+    "“I sent you up to the sun so you would last, Tuppence. Stay there. Love, [name unread].”",
+  )
 }
 
 test "an offer is told in the same way while a slot is freezing" {

@@ -44,23 +44,23 @@ fn offered(moves: [Move]) -> Text {
 }
 
 test "an offer is told whole, but for a name that the robot has no memory of" {
-  expect offered([:go(:cairn)]) == "Four letters, stitched in red on the cuff of a glove: someone."
+  expect offered([:go(:cairn)]) == "Four letters, stitched in red on the cuff of a glove: [name unread]."
 
   to_the_flats: List<Move> = [:go(:mast), :keep, :go(:tracks), :keep]
   expect offered(to_the_flats + [:go(:gully)])
-    == "A robot like me, called the other one. It stopped while it was facing downhill."
+    == "A robot like me, called [name unread]. It stopped while it was facing downhill."
 
   above = to_the_flats + [:go(:gully), :let_pass]
   expect offered(above + [:erase(:map), :go(:signpost)])
-    == "The sign said the base, 2 km. Under that, in paint: “Wipe your treads.”"
+    == "The sign said [name unread], 2 km. Under that, in paint: “Wipe your treads.”"
   expect offered(above + [:go(:dish)])
     == "A line in the accounts of Corvane: “Base, one. Rescue, not economical.”"
 
   below = above + [:go(:tent), :erase(:fall), :go(:pipeline), :let_pass, :go(:panels), :let_pass]
   expect offered(below + [:go(:rover)])
-    == "“I sent you up to the sun so you would last, Tuppence. Stay there. Love, someone.”"
+    == "“I sent you up to the sun so you would last, Tuppence. Stay there. Love, [name unread].”"
   expect offered(below + [:erase(:own_name), :go(:rover)])
-    == "“I sent you up to the sun so you would last, something. Stay there. Love, someone.”"
+    == "“I sent you up to the sun so you would last, [name unread]. Stay there. Love, [name unread].”"
 }
 
 test "no offer loses a word that isn't a name" (seed: Int, is_cold: Bool) {
