@@ -44,7 +44,8 @@ fn offered(moves: [Move]) -> Text {
 }
 
 test "an offer is told whole, but for a name that the robot has no memory of" {
-  expect offered([:go(:cairn)]) == "Four letters, stitched in red on the cuff of a glove: [name unread]."
+  expect offered([:go(:cairn)])
+    == "Four letters, stitched in red on the cuff of a glove: [name unread]."
 
   to_the_flats: List<Move> = [:go(:mast), :keep, :go(:tracks), :keep]
   expect offered(to_the_flats + [:go(:gully)])
@@ -63,12 +64,15 @@ test "an offer is told whole, but for a name that the robot has no memory of" {
     == "“I sent you up to the sun so you would last, [name unread]. Stay there. Love, [name unread].”"
 }
 
-test "no offer loses a word that isn't a name" (seed: Int, is_cold: Bool) {
+test "an offer has its memory's own words, and no others in place of a name" (
+  seed: Int,
+  is_cold: Bool,
+) {
   for journey in wander(seed, is_cold: is_cold) {
     memory = journey.offer else continue
     var words: Text = recollection(memory)
     for name in Name.all.filter(name => not knows(journey.mind, name)) {
-      words = words.replace(name.spelling, name.stand_in)
+      words = words.replace(name.spelling, "[name unread]")
     }
 
     expect experience(journey) == Experience { recollection: words, is_kept: false }
