@@ -124,7 +124,7 @@ fn visit(tab: BrowserTab, place: Place, company: [Memory]) {
 
   memory = place.memory else return
   expect tab.texts(css(".scene h3, .scene .unkept"))
-    == ["If I keep this", say(journey.mind, recollection(memory))]
+    == ["If I keep this", say(journey.mind, recollection(memory), blank: :unread)]
   tab.click("Keep it")
   expect journey.play(:keep)
   tab.click(css(".slot", text: memory.title))

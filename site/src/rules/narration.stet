@@ -58,14 +58,15 @@ pub fn scene(journey: Journey) -> Text {
 pub data Experience { recollection: Text, is_kept: Bool }
 
 // What was found at this stop, while it's on offer or held. An offer isn't a memory yet, so a name
-// that only it would give is left out.
+// that only it would give is marked as unread.
 pub fn experience(journey: Journey) -> Experience? {
   spec mind = journey.mind
   claim if result is some(found) { is_sayable(mind, found.recollection) }
 
   // Every offer can be read before it's answered, and none passes for a memory.
   claim if journey.offer is some(offer) {
-    result == Experience { recollection: say(mind, recollection(offer)), is_kept: false }
+    result
+      == Experience { recollection: say(mind, recollection(offer), blank: :unread), is_kept: false }
   }
 
   // After that, it's told word for word while it's held, and otherwise not at all.
@@ -81,7 +82,7 @@ pub fn experience(journey: Journey) -> Experience? {
   is_kept = journey.mind.holds(memory)
   if not is_kept and journey.offer is none { return none }
   proof held_memory_is_sayable(mind, memory)
-  Experience { recollection: say(journey.mind, recollection(memory)), is_kept }
+  Experience { recollection: say(journey.mind, recollection(memory), blank: :unread), is_kept }
 }
 
 pub data Conclusion { because: Text, statement: Text }

@@ -21,7 +21,11 @@ pub spec fn is_sayable(mind: Mind, text: Str) -> Bool {
   }
 }
 
-pub fn say(mind: Mind, script: Str) -> Text {
+// What takes the place of a name that can't be said. The robot's own speech works round it with a
+// stand-in. That would make a recollection false, so there the name is marked as unread.
+pub type Blank = stand_in | unread
+
+pub fn say(mind: Mind, script: Str, blank: Blank = :stand_in) -> Text {
   claim is_sayable(mind, result)
 
   // Silence would keep that rule too, so a script with no forgotten name has to be said as it is.
@@ -36,7 +40,7 @@ pub fn say(mind: Mind, script: Str) -> Text {
     // No name has a space in it, so joining two words can't make one.
     invariant is_sayable(mind, said)
 
-    next = say_word(mind, word, starts_sentence)
+    next = say_word(mind, word, blank, starts_sentence)
     said = if said.is_empty() { next } else { "{said} {next}" }
     starts_sentence = word.ends_with(".") or word.ends_with("?")
   }
@@ -44,12 +48,17 @@ pub fn say(mind: Mind, script: Str) -> Text {
   said
 }
 
-fn say_word(mind: Mind, word: Str, starts_sentence: Bool) -> Text {
+fn say_word(mind: Mind, word: Str, blank: Blank, starts_sentence: Bool) -> Text {
   claim is_sayable(mind, result)
+  claim if blank == :unread { result == word or result.starts_with("[name unread]") }
 
   lost = Name.all.first_where(name => word.contains(name.spelling) and not knows(mind, name))
     else return word
-  var said: Text = if starts_sentence { lost.opener } else { lost.stand_in }
+  var said: Text = match blank {
+    :unread => "[name unread]"
+    :stand_in => if starts_sentence { lost.opener } else { lost.stand_in }
+  }
+
   if word.bytes.last() is some(mark) and mark is '.' | ',' | ':' | '?' { said.push(Ascii(mark)) }
   if word.ends_with(".”") { said.add(".”") }
   said

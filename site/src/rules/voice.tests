@@ -29,3 +29,18 @@ test "a forgotten name takes nothing with it but its own word" {
   expect say(Mind([]), "Is it {name.spelling}{mark} I ask") == "Is it {name.stand_in}{mark} I ask"
   expect say(Mind([]), "Who? {name.spelling}{mark}") == "Who? {name.opener}{mark}"
 }
+
+// A recollection has at most two names, so two memories are enough to know any set of them.
+test "whatever is held, a recollection changes only by the mark for each name that isn't" {
+  memory = each(Memory.all)
+  sources = Name.all.flat_map(name => name.sources.map(source => source))
+  for held in sources.flat_map(first => sources.map(second => [first, second])) {
+    mind = Mind(Set.of(held).keys())
+    var words: Text = recollection(memory)
+    for name in Name.all.filter(name => not name.sources.any(source => held.has(source))) {
+      words = words.replace(name.spelling, "[name unread]")
+    }
+
+    expect say(mind, recollection(memory), blank: :unread) == words
+  }
+}
