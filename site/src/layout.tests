@@ -6,7 +6,7 @@ import ./player {
 }
 import ./rules/explanation
 import ./rules/forecast
-import ./rules/journey { Journey, replay }
+import ./rules/journey { Journey, Move, replay }
 import ./rules/labels
 import ./rules/playthroughs { Position, positions }
 import ./scene/camera { Camera }
@@ -120,10 +120,7 @@ fn Phone.expect_stop_in_view(self, stop: Position) {
   expect not @tab.overflows_horizontally(css("html, .slot"))
   @expect_robot_in_view(stop.journey.place)
   @expect_in_view(css(".slots"))
-
-  // The narration's first two lines.
-  prose = @tab.bounding_box(css(".prose"))
-  @expect_part_in_view(css(".prose"), Point {}, Point(prose.width, min(prose.height, 38.0)))
+  @expect_opening_in_view()
   has_answer = stop.journey.place == :door and not stop.journey.is_freezing()
   @expect_in_view(css(if has_answer { ".answer" } else { ".decision" }))
 }
@@ -315,9 +312,7 @@ fn Phone.expect_offer_in_reach(self) {
 test "on any phone, an offer can be read while a slot is freezing, and hides no choice or memory" {
   set_time_limit(120s)
   phone = open_phone(each(sideways[..] + upright[..]))
-  resume_cold(phone.tab, [
-    :go(:mast), :keep, :go(:tracks), :keep, :go(:overlook), :let_pass, :go(:signpost), :let_pass,
-  ])
+  resume_cold(phone.tab, to_the_water_line)
   walk(phone.tab, 1)
   expect phone.tab.count(css(".slot")) == 8
   phone.expect_freezing_in_view()
@@ -413,4 +408,63 @@ test "on any phone, the help opens at its top, and explains the cold" {
   expect tab.has_text(css("dialog"), "“Cold descent”")
   tab.tap("Close")
   expect tab.count(css("dialog")) == 0
+}
+
+// A line of the story is about this high on a phone.
+const line = 19.0
+
+// The first two lines of the stop's paragraph.
+fn Phone.expect_opening_in_view(self) {
+  prose = @tab.bounding_box(css(".prose"))
+  @expect_part_in_view(css(".prose"), Point {}, Point(prose.width, min(prose.height, 2.0 * line)))
+}
+
+fn Phone.expect_memories_in_view(self, count: Int) {
+  page = @tab.bounding_box(css("main"))
+  expect @tab.count(css(".slot")) == count
+  for slot in 1..=count { @expect_in_view(css(".slots li:nth-child({slot}) .slot")) }
+
+  // These stay put, so only the page would show that a cover had been scrolled off them.
+  expect @tab.bounding_box(css("main")) == page
+}
+
+const to_the_water_line: List<Move> = [
+  :go(:mast), :keep, :go(:tracks), :keep, :go(:overlook), :let_pass, :go(:signpost), :let_pass,
+]
+
+test "on a short phone, the game opens with its story, and scrolling reaches the choices" {
+  set_time_limit(120s)
+  phone = open_phone(each((640, 280), (667, 331), (568, 320)))
+  tab = phone.tab
+  for index, title in ["Relay mast", "Survey cairn"] {
+    resume(tab, [])
+    expect tab.has_text(css(".prose"), "I am at the edge of a very large hole")
+    phone.expect_opening_in_view()
+    phone.expect_memories_in_view(6)
+    for part in [css(".prose"), css(".cold-switch"), way(index + 1)] { phone.expect_in_reach(part) }
+    tab.tap(way(index + 1))
+    wait(2500ms)
+    expect tab.texts(css("h2")) == [title]
+    phone.expect_opening_in_view()
+  }
+}
+
+test "on the shortest phone, an offer can be read and answered while a slot is freezing" {
+  set_time_limit(120s)
+  phone = open_phone((568, 260))
+  tab = phone.tab
+  resume_cold(tab, to_the_water_line)
+  walk(tab, 1)
+  expect tab.has_text(css(".prose"), "A pipe runs down into the dark.")
+  phone.expect_opening_in_view()
+  phone.expect_memories_in_view(8)
+  for part in [css(".unkept"), css(".ask.cold"), "Let it pass"] { phone.expect_in_reach(part) }
+  tab.tap("Let it pass")
+  phone.expect_opening_in_view()
+
+  // The warning doesn't fit beside the story either, so opening a memory scrolls to it.
+  tab.tap("The fall")
+  phone.expect_in_view(css(".decision"))
+  tab.tap("Erase it")
+  phone.expect_opening_in_view()
 }
