@@ -1,4 +1,5 @@
-// What a phone has in view, mostly when it's held sideways. No other layout has so little room.
+// What a window has in view, mostly on a phone. No other layout has so little room.
+import random
 import test_tabs { BrowserTab, css, wait }
 
 import ./player {
@@ -467,4 +468,80 @@ test "on the shortest phone, an offer can be read and answered while a slot is f
   phone.expect_in_view(css(".decision"))
   tab.tap("Erase it")
   phone.expect_opening_in_view()
+}
+
+// The smallest windows that README.md allows, the tightest corners of each layout, and some others
+// that are drawn at random, mostly small.
+fn windows(is_sideways: Bool) -> List<(Int, Int)> {
+  var rng = random.new(1)
+  drawn = List.filled_by(5, step => if is_sideways {
+    height = 260 + rng.below(60 << step)
+    (max(568, height + 1) + rng.below(80 << step), height)
+  } else {
+    width = 320 + rng.below(50 << step)
+    (width, max(454, width) + rng.below(50 << step))
+  })
+
+  if is_sideways {
+    drawn + [(568, 260), (568, 375), (1400, 260), (568, 560), (961, 481), (674, 673), (960, 900)]
+  } else {
+    drawn + [(320, 454), (454, 454), (360, 640), (640, 640), (673, 673), (960, 960)]
+  }
+}
+
+fn Phone.resize(edit self, size: (Int, Int)) {
+  @tab.resize(size.0, size.1)
+  (@width, @height) = (F64(size.0), F64(size.1))
+}
+
+// The rim and a freezing slot's offer have the tallest decisions. The third stop is drawn.
+fn stops_to_try(size: (Int, Int)) -> List<Position> {
+  descent = positions(size.0 + size.1, is_cold: size.0 % 2 == 0)
+  tallest = [[], to_the_water_line + [:go(:pipeline)]]
+  tallest.map(moves => Position { journey: replay(moves, is_cold: true), moves })
+    + [descent[size.1 % descent.size]]
+}
+
+// Brings a line of the element to the top of the window, and expects to see it there.
+fn Phone.expect_line_in_reach(self, target: Str, top: F64) {
+  box = @tab.bounding_box(target)
+  is_scrolling_page = @tab.bounding_box(css("main")).height > @height
+  wheel = css(if is_scrolling_page { "main" } else { ".narration" })
+  @tab.scroll_by(wheel, 0.0, box.y + top - 10.0)
+  @expect_part_in_view(target, Point(0.0, top), Point(box.width, top + line))
+}
+
+test "in any sideways window, a stop begins with the memories and the start of its paragraph" {
+  set_time_limit(300s)
+  var phone = open_phone((568, 260))
+  for size in windows(true) {
+    phone.resize(size)
+    for stop in stops_to_try(size) {
+      phone.resume_at(stop)
+      phone.expect_opening_in_view()
+      phone.expect_in_view(css(".slots"))
+    }
+  }
+}
+
+test "in any window, scrolling reaches the end of the story and the last choice" {
+  set_time_limit(400s)
+  var phone = open_phone((568, 260))
+  for size in windows(each(true, false)) {
+    phone.resize(size)
+    for index, stop in stops_to_try(size) {
+      phone.resume_at(stop)
+
+      // An open memory makes the decision taller still.
+      if index == 2 { phone.tab.press("1") }
+      for part in [css(".prose"), css(".scene > :last-child")] {
+        phone.expect_line_in_reach(part, phone.tab.bounding_box(part).height - line)
+      }
+
+      // Pointing scrolls to a thing, and fails if it's covered there.
+      for part in [".decision > :first-child", ".decision > :last-child"] {
+        phone.tab.hover(css(part))
+      }
+    }
+  }
 }
