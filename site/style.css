@@ -16,6 +16,8 @@
   --ice: #8fd0ff;
   --serif: "Iowan Old Style", "Palatino Linotype", Palatino, Georgia, "Liberation Serif", serif;
   --mono: ui-monospace, "SF Mono", Menlo, Consolas, "DejaVu Sans Mono", monospace;
+  --slots-height: 0px;
+  --decision-height: 0px;
 }
 
 body { margin: 0; background: var(--night) }
@@ -24,7 +26,6 @@ main {
   display: grid;
   grid-template: "stage story" minmax(0, 1fr) "mind story" auto / minmax(0, 1fr) clamp(22rem, 31vw, 32rem);
   height: 100dvh;
-  min-height: 36rem;
   background: var(--night);
   color: var(--ink);
 }
@@ -51,11 +52,13 @@ h1 { margin: 0 auto 0 0; font: italic 400 1.6rem/1.2 var(--serif); letter-spacin
   display: flex;
   flex-direction: column;
   min-height: 0;
+  overflow-y: auto;
+  scrollbar-width: thin;
   background: var(--panel);
   border-left: 1px solid var(--rule);
 }
 
-.narration { flex: 1; overflow-y: auto; position: relative; scrollbar-width: thin }
+.narration { flex: 1; min-height: 9rem; overflow-y: auto; position: relative; scrollbar-width: thin }
 
 .eyebrow {
   margin: 0;
@@ -77,27 +80,42 @@ dialog h2 { font: 400 1.5rem/1.2 var(--serif); outline: none }
   main *, main *::after { animation: none !important; transition: none !important }
 }
 
-/* On a narrow screen the parts stack, and the decision stays in reach at the bottom. */
+/* Where the page scrolls, the decision sticks to the bottom of the window, on top of any slots that
+   stay there. If that wouldn't leave 5.65rem, for a heading and two lines of the story, it's sent to
+   stick far below the window, and so it scrolls with the page. decision.stet measures its height. */
+.decision {
+  --excess: calc(var(--decision-height) + var(--slots-height) + 5.65rem - 100svh);
+  bottom: calc(var(--slots-height) - 10000 * max(var(--excess), 0px));
+}
+
+.story * { scroll-margin-block: 0.25rem var(--slots-height) }
+
+/* On a narrow screen, the slots need its whole width. */
 @media (max-width: 60rem) {
-  main { display: flex; flex-direction: column; height: auto; min-height: 100dvh }
-  .stage { height: min(76vw, 28rem) }
+  main { grid-template-areas: "stage story" "mind mind" }
   .stage header { inset: 0.25rem 0.25rem auto 0.75rem }
   .stage header .icon { width: 2.25rem; min-width: 0 }
+  h1 { font-size: clamp(0.9rem, 2.2vw, 1.6rem) }
+}
+
+/* If it's upright, the parts stack. */
+@media (orientation: portrait) and (max-width: 60rem) {
+  main { display: flex; flex-direction: column; height: auto; min-height: 100dvh }
+  .stage { height: min(76vw, 28rem) }
   h1 { font-size: clamp(1rem, 4.4vw, 1.6rem) }
   .story, .narration { display: contents }
   .mind { order: 1; padding: 0.5rem 0.8rem 0 }
   .account { order: 2; flex: 1; align-content: start }
-  .decision { order: 3; position: sticky; bottom: 0 }
+  .decision { order: 3; position: sticky }
 }
 
 /* While a slot is freezing, the slots stay in reach too, so that the decision can't cover them. */
-@media (max-width: 60rem) and (height > 30rem) {
+@media (orientation: portrait) and (max-width: 60rem) and (height > 30rem) {
   main:has(.freezing) {
     --slots-height: 5.6rem;
 
     .mind { display: contents }
     .web { order: 1; margin: 0.5rem 0.8rem 0 }
-    .decision { bottom: var(--slots-height) }
 
     .slots {
       order: 4;
@@ -114,13 +132,12 @@ dialog h2 { font: 400 1.5rem/1.2 var(--serif); outline: none }
 
 /* An upright phone does the same while an offer waits, since its recollection would push the slots
    under the decision. A wider window has room for that line, and threads that end at the slots. */
-@media (max-width: 42rem) and (height > 30rem) {
+@media (orientation: portrait) and (max-width: 42rem) and (height > 30rem) {
   main:has(.freezing, .offered) {
     --slots-height: 8.6rem;
 
     .mind { display: contents }
     .web { order: 1; margin: 0.5rem 0.8rem 0 }
-    .decision { bottom: var(--slots-height) }
 
     .slots {
       order: 4;
@@ -135,9 +152,9 @@ dialog h2 { font: 400 1.5rem/1.2 var(--serif); outline: none }
   }
 }
 
-/* On a phone held sideways, the picture and the slots stay put while the story scrolls past them.
+/* In a small sideways window, the picture and the slots stay put while the story scrolls past them.
    The beliefs come last, and end up on top of their slots. */
-@media (orientation: landscape) and (max-width: 70rem) and (max-height: 30rem) {
+@media (orientation: landscape) and ((max-height: 30rem) or ((max-width: 60rem) and (max-height: 42rem))) {
   :root { --slots-height: 3.6rem }
 
   main {
@@ -150,18 +167,14 @@ dialog h2 { font: 400 1.5rem/1.2 var(--serif); outline: none }
   .stage { position: sticky; top: 0; height: calc(100dvh - var(--slots-height)) }
   .stage header { inset: 0.25rem 0.25rem auto 0.75rem }
   h1 { font-size: clamp(0.9rem, 2.2vw, 1.6rem) }
-  .story { display: flex }
-  .story * { scroll-margin-block: 0.25rem var(--slots-height) }
+  .story { overflow-y: visible }
   .narration, .mind { display: contents }
-  .decision { order: 1; position: sticky; bottom: var(--slots-height) }
+  .decision { order: 1; position: sticky }
   .account { order: 2 }
   .web { grid-area: web; border: solid var(--night); border-width: 0.5rem 0.3rem 0; background: var(--night) }
 
   /* At the door, nothing gets ahead of the robot's last words. */
   .decision:has(.deeds, .endings) { position: static }
-
-  /* A long warning would cover an offer's recollection however far the page was scrolled. */
-  main:has(.offered) .decision:has(.erase) { position: static }
 
   .slots { grid-area: 1 / 1 / -1 / -1; align-self: end; position: sticky; bottom: 0; z-index: 1 }
 }

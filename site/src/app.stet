@@ -18,8 +18,7 @@ claim never uses brush.write except [captions.draw]
 task show_scene {
   restart on game.journey.place, game.journey.ending, game.owes_memory
 
-  Window.scroll("narration", 0, 0)
-  Window.scroll("html", 0, 0)
+  for id in ["narration", "story", "html"] { Window.scroll(id, 0, 0) }
 }
 
 view Page() {
@@ -29,7 +28,7 @@ view Page() {
       <header><h1>"Room for Eight Memories"</h1><Toolbar/></header>
     </div>
     <section class="mind" aria-label="My mind"><Web/><Slots/></section>
-    <div class="story">
+    <div id="story" class="story">
       <div id="narration" class="narration"><Scene/><Account/></div>
       <Decision/>
     </div>

@@ -1,6 +1,6 @@
 // What a window has in view, mostly on a phone. No other layout has so little room.
 import random
-import test_tabs { BrowserTab, css, wait }
+import test_tabs { BoundingBox, BrowserTab, css, wait }
 
 import ./player {
   open_game, resume, resume_cold, to_the_cold_door, to_the_door, walk, walk_and_keep, way,
@@ -502,13 +502,20 @@ fn stops_to_try(size: (Int, Int)) -> List<Position> {
     + [descent[size.1 % descent.size]]
 }
 
-// Brings a line of the element to the top of the window, and expects to see it there.
-fn Phone.expect_line_in_reach(self, target: Str, top: F64) {
-  box = @tab.bounding_box(target)
+// Scrolls the element's last line toward the top of the window, where it has to be uncovered.
+// Pointing at it would scroll the whole element into view, so this goes by the boxes.
+fn Phone.expect_end_in_reach(self, target: Str) {
   is_scrolling_page = @tab.bounding_box(css("main")).height > @height
   wheel = css(if is_scrolling_page { "main" } else { ".narration" })
-  @tab.scroll_by(wheel, 0.0, box.y + top - 10.0)
-  @expect_part_in_view(target, Point(0.0, top), Point(box.width, top + line))
+  @tab.scroll_by(wheel, 0.0, @last_line(target).y - 10.0)
+  end = @last_line(target)
+  expect 0.0 <= end.y <= @height - line
+  expect not @tab.bounding_boxes(css(".decision, .slots")).any(cover => cover.overlaps(end))
+}
+
+fn Phone.last_line(self, target: Str) -> BoundingBox {
+  box = @tab.bounding_box(target)
+  BoundingBox { ..box, y: box.y + box.height - line, height: line }
 }
 
 test "in any sideways window, a stop begins with the memories and the start of its paragraph" {
@@ -534,9 +541,7 @@ test "in any window, scrolling reaches the end of the story and the last choice"
 
       // An open memory makes the decision taller still.
       if index == 2 { phone.tab.press("1") }
-      for part in [css(".prose"), css(".scene > :last-child")] {
-        phone.expect_line_in_reach(part, phone.tab.bounding_box(part).height - line)
-      }
+      for part in [".prose", ".scene > :last-child"] { phone.expect_end_in_reach(css(part)) }
 
       // Pointing scrolls to a thing, and fails if it's covered there.
       for part in [".decision > :first-child", ".decision > :last-child"] {

@@ -62,7 +62,7 @@ footer button:hover { filter: brightness(1.15) }
   .ask, .cold-switch label { font-size: 0.95rem }
 }
 
-@media (orientation: landscape) and (max-width: 70rem) and (max-height: 30rem) {
+@media (orientation: landscape) and ((max-height: 30rem) or ((max-width: 60rem) and (max-height: 42rem))) {
   .decision { gap: 0.25rem; padding: 0.45rem 0.75rem 0.6rem }
   .choice, footer button { min-height: 2.25rem }
   .choice { padding-block: 0.15rem; font-size: 0.95rem }

@@ -1,4 +1,6 @@
 // Whatever the player has to decide next.
+import browser
+
 import ../game
 import ../rules/journey { Move, is_open }
 import ../rules/labels
@@ -9,10 +11,22 @@ import ../story/memories { Memory, recollection }
 import ./consequences { Consequences, Prospects }
 import ./landscape
 
+// style.css needs this to tell whether the decision can stay in view without hiding the story.
+fn report_height(decision: HTMLElement) {
+  height = decision.get_bounding_client_rect().height
+  document.body.style.set_property("--decision-height", "{height}px")
+}
+
 // The focus follows an opened memory, so that its buttons are one Tab away.
-pub fn open(memory: Memory) {
+pub action open(memory: Memory) {
+  restart if running
+
   game.toggle(memory)
   if game.selected is none { return }
+
+  // Where the decision comes to rest depends on its new height.
+  await next_draw()
+  report_height(document.element("section#decision"))
   Window.focus("decision")
 
   // That doesn't scroll if the focus was there already, as it is after a number key.
@@ -20,7 +34,13 @@ pub fn open(memory: Memory) {
 }
 
 pub view Decision() {
-  <section id="decision" class="decision" aria-label="Your decision" tabindex="-1">
+  <section
+    id="decision"
+    class="decision"
+    aria-label="Your decision"
+    tabindex="-1"
+    on.mount={ResizeObserver(_ => report_height(element)).observe(element)}
+  >
     if game.is_walking {
       <h3 class="eyebrow">"On my way"</h3>
     } else if game.selected is some(memory) {

@@ -86,7 +86,7 @@
   .slots :global(svg) { width: 1.15rem; height: 1.15rem }
 }
 
-@media (orientation: landscape) and (max-width: 70rem) and (max-height: 30rem) {
+@media (orientation: landscape) and ((max-height: 30rem) or ((max-width: 60rem) and (max-height: 42rem))) {
   .slots {
     grid-template: minmax(0, 1fr) / repeat(9, minmax(0, 1fr));
     height: var(--slots-height);

@@ -29,7 +29,7 @@ h2 { margin: 0; font: 400 1.7rem/1.1 var(--serif); letter-spacing: 0 }
   .prose { font-size: 1rem; line-height: 1.3 }
 }
 
-@media (orientation: landscape) and (max-width: 70rem) and (max-height: 30rem) {
+@media (orientation: landscape) and ((max-height: 30rem) or ((max-width: 60rem) and (max-height: 42rem))) {
   .scene { gap: 0.2rem; min-height: 0; padding: 0.5rem 0.75rem 0.6rem }
   h2 { font-size: 1.25rem }
   .prose, .recollection, .explanation { font-size: 0.95rem; line-height: 1.25 }
