@@ -83,19 +83,20 @@ test "sideways, the gully shows the robot, the memories, the narration and the c
   expect tab.texts(css(".slot")).last() == "The other one"
 }
 
+const endings_at_the_door = [
+  "Warmth",
+  "Everything I Had",
+  "Company",
+  "An Answer",
+  "My Corner",
+  "A Good Place to Stop",
+]
+
 test "sideways, the door shows the robot and its answer, and each deed can be done" {
   set_time_limit(120s)
   phone = open_phone(each(sideways))
   tab = phone.tab
-  titles = [
-    "Warmth",
-    "Everything I Had",
-    "Company",
-    "An Answer",
-    "My Corner",
-    "A Good Place to Stop",
-  ]
-  for index, title in titles {
+  for index, title in endings_at_the_door {
     resume(tab, to_the_door[..to_the_door.size - 1])
     walk(tab, 1)
     expect tab.texts(css(".answer")) == ["I came because Ilse is cold, and I am carrying the heat."]
@@ -548,5 +549,19 @@ test "in any window, scrolling reaches the end of the story and the last choice"
         phone.tab.hover(css(part))
       }
     }
+  }
+}
+
+test "upright, the robot's answer is in view at the door, and each deed can be done" {
+  set_time_limit(180s)
+  phone = open_phone(each((375, 667), (390, 664), (360, 640)))
+  tab = phone.tab
+  for index, title in endings_at_the_door {
+    resume(tab, to_the_door[..to_the_door.size - 1])
+    walk(tab, 1)
+    expect tab.texts(css(".answer")) == ["I came because Ilse is cold, and I am carrying the heat."]
+    phone.expect_in_view(css(".answer"))
+    tab.tap(way(index + 1))
+    expect tab.texts(css("h2")) == [title]
   }
 }
