@@ -565,3 +565,37 @@ test "upright, the robot's answer is in view at the door, and each deed can be d
     expect tab.texts(css("h2")) == [title]
   }
 }
+
+// The arrivals that put the answer's end furthest down, warm and cold, and the one with most deeds.
+fn hardest_arrivals() -> List<Position> {
+  arrivals = (drawn_positions(300) + drawn_positions(300, is_cold: true)).filter(
+    at => at.journey.allows(:finish(:stillness))
+  )
+
+  longest = [false, true].filter_map(
+    is_cold => arrivals.filter(at => at.journey.is_cold == is_cold).max_by(at => {
+      said = explanation.explain(at.journey)
+      said.greeting.size + said.answer.size
+    })
+  )
+
+  longest + [Position { journey: replay(to_the_door), moves: to_the_door }]
+}
+
+test "in any window, the deeds come after the robot's answer, which a phone has in view" {
+  set_time_limit(400s)
+  var phone = open_phone((568, 260))
+  arrivals = hardest_arrivals()
+  for size in windows(each(true, false)) {
+    phone.resize(size)
+    for stop in arrivals {
+      // It has to come from somewhere else to count as an arrival.
+      resume(phone.tab, [])
+      phone.resume_at(stop)
+      answer = phone.tab.bounding_box(css(".answer"))
+      expect answer.y + answer.height <= phone.tab.bounding_box(css(".decision")).y
+      if size.0 >= 360 and size.1 >= 640 { phone.expect_in_view(css(".answer")) }
+      phone.tab.hover("Wait by the door")
+    }
+  }
+}
