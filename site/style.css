@@ -60,6 +60,13 @@ h1 { margin: 0 auto 0 0; font: italic 400 1.6rem/1.2 var(--serif); letter-spacin
 
 .narration { flex: 1; min-height: 9rem; overflow-y: auto; position: relative; scrollbar-width: thin }
 
+/* The robot's longest answer ends within this much of the story, and the deeds keep out of it. */
+main:has(.deeds) {
+  --answer-room: 22rem;
+
+  .narration { min-height: var(--answer-room) }
+}
+
 .eyebrow {
   margin: 0;
   font: 400 0.7rem/1.4 var(--mono);
@@ -100,13 +107,21 @@ dialog h2 { font: 400 1.5rem/1.2 var(--serif); outline: none }
 
 /* If it's upright, the parts stack. */
 @media (orientation: portrait) and (max-width: 60rem) {
+  /* The picture leaves a phone room for the robot's answer. */
+  :root { --stage-height: min(76vw, clamp(20rem, 100svh - 20rem, 28rem)) }
   main { display: flex; flex-direction: column; height: auto; min-height: 100dvh }
-  .stage { height: min(76vw, 28rem) }
+  .stage { height: var(--stage-height) }
   h1 { font-size: clamp(1rem, 4.4vw, 1.6rem) }
   .story, .narration { display: contents }
   .mind { order: 1; padding: 0.5rem 0.8rem 0 }
   .account { order: 2; flex: 1; align-content: start }
   .decision { order: 3; position: sticky }
+
+  /* A sticky box's margin stops it at the top of the page. The account's takes that space back. */
+  main:has(.deeds) {
+    .decision { margin-top: calc(var(--stage-height) + var(--answer-room)) }
+    .account { margin-bottom: calc(-1 * (var(--stage-height) + var(--answer-room))) }
+  }
 }
 
 /* While a slot is freezing, the slots stay in reach too, so that the decision can't cover them. */
