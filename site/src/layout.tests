@@ -599,3 +599,26 @@ test "in any window, the deeds come after the robot's answer, which a phone has 
     }
   }
 }
+
+test "on the shortest upright phone, the memories are in view while a slot is freezing" {
+  set_time_limit(120s)
+  phone = open_phone(each((320, 480), (320, 454)))
+  resume_cold(phone.tab, to_the_water_line)
+  walk(phone.tab, 1)
+  phone.expect_memories_in_view(8)
+  phone.expect_in_reach(css(".unkept"))
+  phone.tab.tap("Let it pass")
+  phone.expect_memories_in_view(8)
+}
+
+test "on a small tablet, the memories are in view while an offer waits, and one can be traded" {
+  set_time_limit(120s)
+  phone = open_phone(each((673, 841), (768, 880), (960, 540), (1280, 520)))
+  tab = phone.tab
+  resume(tab, to_the_water_line[..4])
+  walk(tab, 1)
+  phone.expect_memories_in_view(8)
+  tab.tap("The fall")
+  tab.tap("Erase it for “One window”")
+  expect tab.texts(css(".slot")).last() == "One window"
+}
