@@ -622,3 +622,18 @@ test "on a small tablet, the memories are in view while an offer waits, and one 
   tab.tap("Erase it for “One window”")
   expect tab.texts(css(".slot")).last() == "One window"
 }
+
+test "in any window, the memories are in view while an offer waits or a slot is freezing" {
+  set_time_limit(400s)
+  var phone = open_phone((568, 260))
+  freezing = freezing_stops()
+  offers = offers_by_place().flat_map(offers => offers[..2].map(at => at))
+  for index, size in windows(each(true, false)) {
+    phone.resize(size)
+    for stop in [freezing[index % freezing.size], offers[(size.0 + size.1) % offers.size]] {
+      phone.resume_at(stop)
+      expect phone.tab.bounding_box(css("main")).y == 0.0
+      phone.expect_memories_in_view(stop.journey.mind.memories.size)
+    }
+  }
+}
