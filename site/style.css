@@ -124,10 +124,10 @@ dialog h2 { font: 400 1.5rem/1.2 var(--serif); outline: none }
   }
 }
 
-/* While a slot is freezing, the slots stay in reach too, so that the decision can't cover them. */
-@media (orientation: portrait) and (max-width: 60rem) and (height > 30rem) {
-  main:has(.freezing) {
-    --slots-height: 5.6rem;
+/* While an offer waits or a slot is freezing, the slots stay in reach too, under the decision. */
+@media (orientation: portrait) and (max-width: 60rem) {
+  main:has(.freezing, .offered) {
+    --slots-height: 8.6rem;
 
     .mind { display: contents }
     .web { order: 1; margin: 0.5rem 0.8rem 0 }
@@ -145,25 +145,15 @@ dialog h2 { font: 400 1.5rem/1.2 var(--serif); outline: none }
   }
 }
 
-/* An upright phone does the same while an offer waits, since its recollection would push the slots
-   under the decision. A wider window has room for that line, and threads that end at the slots. */
-@media (orientation: portrait) and (max-width: 42rem) and (height > 30rem) {
-  main:has(.freezing, .offered) {
-    --slots-height: 8.6rem;
+/* A tablet has them in one row. For an offer, they stay at the ends of their threads for as long as
+   that's in view, and otherwise on top of the decision. */
+@media (orientation: portrait) and (42rem < width <= 60rem) {
+  main:has(.freezing) { --slots-height: 5.6rem }
 
-    .mind { display: contents }
-    .web { order: 1; margin: 0.5rem 0.8rem 0 }
+  main:has(.offered):not(:has(.freezing)) {
+    --slots-height: 0px;
 
-    .slots {
-      order: 4;
-      position: sticky;
-      bottom: 0;
-      z-index: 1;
-      grid-auto-rows: minmax(0, 1fr);
-      height: var(--slots-height);
-      padding: 0.6rem 0.8rem;
-      background: var(--night);
-    }
+    .slots { order: 1; inset-block: 0 var(--decision-height); height: calc(var(--row-height) + 0.5rem); padding-block: 0 0.5rem }
   }
 }
 

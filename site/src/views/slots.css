@@ -1,7 +1,8 @@
 .slots {
+  --row-height: clamp(4.4rem, 10vh, 6rem);
   display: grid;
   grid-template-columns: repeat(9, minmax(0, 1fr));
-  grid-auto-rows: clamp(4.4rem, 10vh, 6rem);
+  grid-auto-rows: var(--row-height);
   margin: 0;
   padding: 0;
   list-style: none;
