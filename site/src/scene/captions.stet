@@ -25,23 +25,21 @@ pub fn draw(
     any caption in captions { caption.text == text }
   }
 
-  var areas = Map<Subject, Area>()
   pen.save()
   pen.text_align = :center
   pen.text_baseline = :middle
-  size = (15.0 * camera.far_scale()).clamp(11.5, 19.0)
+  size = type_size(camera)
   pen.font = "italic {size.round()}px 'Iowan Old Style', 'Palatino Linotype', Georgia, 'Liberation Serif', serif"
-  for subject in labels.subjects {
-    spot = position(camera, motion, subject, size)
-    if not (0.0 < spot.x < camera.width) { continue }
+  widths = Map.of(captions, caption => (caption.subject, pen.measure_text(caption.text).width))
+  areas = arrange(camera, motion, widths, route)
+  for subject, spot in spots(camera, motion, route) {
     if subject is :place(place) and is_pinned(place, motion) {
-      if not route.has(place) { continue }
       draw_pin(pen, camera.to_screen(terrain.site(place)), spot - Point(0.0, size * 0.7))
     }
 
     pen.global_alpha = motion.clarity(subject)
     if captions.first_where(caption => caption.subject == subject) is some(caption) {
-      areas[subject] = draw_text(pen, camera, caption, spot, size)
+      draw_text(pen, caption, areas[subject])
     } else if motion.clarity(subject) > 0.0 {
       draw_dust(pen, spot, 1.0 - motion.clarity(subject))
     }
@@ -49,6 +47,34 @@ pub fn draw(
 
   pen.restore()
   areas
+}
+
+fn type_size(camera: Camera) -> F64 { (15.0 * camera.far_scale()).clamp(11.5, 19.0) }
+
+// Where each caption goes, given the width of its words.
+fn arrange(camera: Camera, motion: Motion, widths: Map<Subject, F64>, route: [Place]) -> Map<Subject, Area> {
+  size = type_size(camera)
+  var areas = Map<Subject, Area>()
+  for subject, spot in spots(camera, motion, route) {
+    width = widths.get(subject) else continue
+    half = Point(width / 2.0 + size * 0.5, size * 0.7)
+    middle = Point(max(min(spot.x, camera.width - half.x - 4.0), half.x + 4.0), spot.y)
+    areas[subject] = Area { from: middle - half, to: middle + half }
+  }
+
+  areas
+}
+
+// The things in the picture that can have a label, each with the best spot for it.
+fn spots(camera: Camera, motion: Motion, route: [Place]) -> Map<Subject, Point> {
+  var found = Map<Subject, Point>()
+  for subject in labels.subjects {
+    if subject is :place(place) and is_pinned(place, motion) and not route.has(place) { continue }
+    spot = position(camera, motion, subject, type_size(camera))
+    if 0.0 < spot.x < camera.width { found[subject] = spot }
+  }
+
+  found
 }
 
 // In the overview, only the places on the robot's route are labeled. Each hangs from a pin, which
@@ -97,19 +123,13 @@ fn beside_base(camera: Camera, motion: Motion, gap: Point) -> Point {
     + (under - over) * ease(camera.depth, from: 7.0 / 9.0, to: 8.0 / 9.0) * (1.0 - motion.overview)
 }
 
-fn draw_text(pen: Pen, camera: Camera, caption: Caption, spot: Point, size: F64) -> Area {
-  half_width = pen.measure_text(caption.text).width / 2.0 + size * 0.5
-  x = max(min(spot.x, camera.width - half_width - 4.0), half_width + 4.0)
+fn draw_text(pen: Pen, caption: Caption, area: Area) {
   pen.fill_style = "rgb(10 13 26 / 0.55)"
   pen.begin_path()
-  pen.round_rect(x - half_width, spot.y - size * 0.7, half_width * 2.0, size * 1.4, 4.0)
+  pen.round_rect(area.from.x, area.from.y, area.size().x, area.size().y, 4.0)
   pen.fill()
   pen.fill_style = if caption.is_doomed { "#ff8a78" } else { "#fbeeda" }
-  brush.write(pen, caption.text, Point(x, spot.y + 0.5))
-  Area {
-    from: Point(x - half_width, spot.y - size * 0.7),
-    to: Point(x + half_width, spot.y + size * 0.7),
-  }
+  brush.write(pen, caption.text, area.middle() + Point(0.0, 0.5))
 }
 
 fn draw_dust(pen: Pen, spot: Point, age: F64) {

@@ -7,6 +7,10 @@ pub fn Point.new(x: F64, y: F64) -> Point { Point { x, y } }
 // A rectangle, from its top left corner to its bottom right.
 pub data Area { from: Point, to: Point }
 
+pub fn Area.size(self) -> Point { @to - @from }
+
+pub fn Area.middle(self) -> Point { (@from + @to) * 0.5 }
+
 // This is 0 for a spot that's inside.
 pub fn Area.distance(self, spot: Point) -> F64 {
   (spot.x - min(max(spot.x, @from.x), @to.x)).hypot(spot.y - min(max(spot.y, @from.y), @to.y))
