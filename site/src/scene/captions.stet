@@ -52,7 +52,12 @@ pub fn draw(
 fn type_size(camera: Camera) -> F64 { (15.0 * camera.far_scale()).clamp(11.5, 19.0) }
 
 // Where each caption goes, given the width of its words.
-fn arrange(camera: Camera, motion: Motion, widths: Map<Subject, F64>, route: [Place]) -> Map<Subject, Area> {
+fn arrange(
+  camera: Camera,
+  motion: Motion,
+  widths: Map<Subject, F64>,
+  route: [Place],
+) -> Map<Subject, Area> {
   size = type_size(camera)
   var areas = Map<Subject, Area>()
   for subject, spot in spots(camera, motion, route) {
