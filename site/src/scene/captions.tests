@@ -1,5 +1,8 @@
 // Where the labels go, once the picture has come to rest.
+import random
+
 import ../rules/journey { Journey, Move, replay }
+import ../rules/playthroughs { wander }
 
 // The title and the toolbar cover this much of the picture on a touch screen.
 const header_height = 48.0
@@ -47,4 +50,37 @@ test "on a phone, the overview has the labels of the last two ledges" {
   one = at_rest(replay(to_the_front_path + [:erase(:drawing)]), canvas, true)
   expect not one.areas.has(:place(:crates))
   expect one.areas[:place(:lamp)] == both.areas[:place(:lamp)]
+}
+
+// From the picture in the smallest window, up to a large screen's. Most are small.
+fn drawn_canvas(seed: Int) -> Point {
+  var rng = random.new(seed)
+  Point(F64(284 + rng.below(1 << rng.below(12))), F64(202 + rng.below(1 << rng.below(11))))
+}
+
+// Whether the thing is plainly in the picture, and so has to have its label.
+fn Still.shows(self, subject: Subject, journey: Journey, is_overview: Bool) -> Bool {
+  :place(place) = subject else return true
+  if place == :door { return true }
+  if is_overview { return journey.route().has(place) }
+  foot = @camera.to_screen(terrain.site(place))
+  20.0 < foot.x < @camera.width - 20.0 and 0.0 < foot.y < @camera.height
+}
+
+// The widest of the page's fonts has letters of about this width.
+const wide = 0.55
+
+test "each thing in the picture has its label, whole and clear of the toolbar" (
+  seed: Int,
+  is_overview: Bool,
+) {
+  for journey in wander(seed) {
+    for letter in [narrow, wide] {
+      still = at_rest(journey, drawn_canvas(seed), is_overview, letter: letter)
+      expect still.areas.keys().filter(subject => not still.is_whole(subject)) == []
+      for subject in labels.subjects.filter(subject => still.shows(subject, journey, is_overview)) {
+        expect still.areas.has(subject) == (labels.label(journey, subject) is not none)
+      }
+    }
+  }
 }
