@@ -25,7 +25,7 @@ view Page() {
   <main class="dark" on.keydown={keys.press(event)}>
     <div id="stage" class="stage">
       <Landscape/>
-      <header><h1>"Room for Eight Memories"</h1><Toolbar/></header>
+      <header id="title"><h1>"Room for Eight Memories"</h1><Toolbar/></header>
     </div>
     <section class="mind" aria-label="My mind"><Web/><Slots/></section>
     <div id="story" class="story">

@@ -8,18 +8,21 @@ import ./base
 import ./brush { Pen }
 import ./camera { Camera }
 import ./geometry { Area, Point, ease, scatter }
+import ./landmarks
 import ./motion { Motion }
+import ./targets
 import ./terrain
 
 pub data Caption { subject: Subject, text: Text, is_doomed: Bool }
 
-// Returns the area that each caption covers.
+// Returns the area that each caption covers. None goes above `ceiling`, where the toolbar is.
 pub fn draw(
   pen: Pen,
   camera: Camera,
   motion: Motion,
   captions: [Caption],
   route: [Place],
+  ceiling: F64,
 ) -> Map<Subject, Area> {
   claim before brush.write(_, text, _) {
     any caption in captions { caption.text == text }
@@ -31,7 +34,7 @@ pub fn draw(
   size = type_size(camera)
   pen.font = "italic {size.round()}px 'Iowan Old Style', 'Palatino Linotype', Georgia, 'Liberation Serif', serif"
   widths = Map.of(captions, caption => (caption.subject, pen.measure_text(caption.text).width))
-  areas = arrange(camera, motion, widths, route)
+  areas = arrange(camera, motion, widths, route, ceiling)
   for subject, spot in spots(camera, motion, route) {
     if subject is :place(place) and is_pinned(place, motion) {
       draw_pin(pen, camera.to_screen(terrain.site(place)), spot - Point(0.0, size * 0.7))
@@ -57,14 +60,15 @@ fn arrange(
   motion: Motion,
   widths: Map<Subject, F64>,
   route: [Place],
+  ceiling: F64,
 ) -> Map<Subject, Area> {
   size = type_size(camera)
+  frame = Area { from: Point(4.0, ceiling), to: Point(camera.width - 4.0, camera.height - 2.0) }
   var areas = Map<Subject, Area>()
   for subject, spot in spots(camera, motion, route) {
     width = widths.get(subject) else continue
     half = Point(width / 2.0 + size * 0.5, size * 0.7)
-    middle = Point(max(min(spot.x, camera.width - half.x - 4.0), half.x + 4.0), spot.y)
-    areas[subject] = Area { from: middle - half, to: middle + half }
+    areas[subject] = Area { from: spot - half, to: spot + half }.moved_into(frame)
   }
 
   areas
@@ -74,12 +78,20 @@ fn arrange(
 fn spots(camera: Camera, motion: Motion, route: [Place]) -> Map<Subject, Point> {
   var found = Map<Subject, Point>()
   for subject in labels.subjects {
-    if subject is :place(place) and is_pinned(place, motion) and not route.has(place) { continue }
+    if subject is :place(place) and not is_shown(camera, motion, place, route) { continue }
     spot = position(camera, motion, subject, type_size(camera))
     if 0.0 < spot.x < camera.width { found[subject] = spot }
   }
 
   found
+}
+
+fn is_shown(camera: Camera, motion: Motion, place: Place, route: [Place]) -> Bool {
+  if is_pinned(place, motion) { return route.has(place) }
+
+  // A wide picture reaches past the nearest ledges, to landmarks that are above it or below it.
+  (foot, scale) = targets.placement(camera, place)
+  foot.y > 0.0 and landmarks.areas(place, foot, scale).any(area => area.from.y < camera.height)
 }
 
 // In the overview, only the places on the robot's route are labeled. Each hangs from a pin, which
@@ -101,13 +113,19 @@ fn position(camera: Camera, motion: Motion, subject: Subject, size: F64) -> Poin
     :crater => backdrop.far_wall(camera)
     :place(:door) => beside_base(camera, motion, line * 0.5)
     :friend => beside_base(camera, motion, line * 1.5)
-    :place(place) if is_pinned(place, motion) => {
-      // Each label is a line lower than the last, so that they can't overlap on any screen.
-      top = camera.to_screen(Point(terrain.site(place).x, 300.0))
-      top + Point(0.0, F64(place.ledge) * max(size * 1.45, terrain.ledge_drop * camera.scale))
-    }
+    :place(place) if is_pinned(place, motion) => on_pin(camera, motion, place, size)
     :place(place) => camera.to_screen(terrain.site(place) + Point(6.0, 8.0)) + line * 0.5
   }
+}
+
+// Each label is a line lower than the last. If that would take the lowest out of the picture,
+// they're all drawn up, but each stays under its own landmark.
+fn on_pin(camera: Camera, motion: Motion, place: Place, size: F64) -> Point {
+  step = max(size * 1.45, terrain.ledge_drop * camera.scale)
+  lowest = F64(min(motion.to.ledge, Place.lamp.ledge))
+  top = min(camera.to_screen(Point(0.0, 300.0)).y, camera.height - size - lowest * step)
+  foot = camera.to_screen(terrain.site(place))
+  Point(foot.x, max(top + F64(place.ledge) * step, foot.y + size))
 }
 
 // On the middle ridge, a label over the robot's head would cover that of the landmark behind it.

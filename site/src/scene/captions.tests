@@ -26,7 +26,7 @@ fn at_rest(journey: Journey, canvas: Point, is_overview: Bool, letter: F64 = nar
     widths[subject] = F64(text.size) * letter * type_size(camera).round()
   }
 
-  Still { camera, areas: arrange(camera, motion, widths, journey.route()) }
+  Still { camera, areas: arrange(camera, motion, widths, journey.route(), header_height) }
 }
 
 fn Still.is_whole(self, subject: Subject) -> Bool {

@@ -4,6 +4,8 @@ pub Point is vector
 
 pub fn Point.new(x: F64, y: F64) -> Point { Point { x, y } }
 
+pub fn Point.length(self) -> F64 { @x.hypot(@y) }
+
 // A rectangle, from its top left corner to its bottom right.
 pub data Area { from: Point, to: Point }
 
@@ -11,9 +13,20 @@ pub fn Area.size(self) -> Point { @to - @from }
 
 pub fn Area.middle(self) -> Point { (@from + @to) * 0.5 }
 
+// Slides it no further than it takes to be inside the frame.
+pub fn Area.moved_into(self, frame: Area) -> Area {
+  from = Area { from: frame.from, to: frame.to - @size() }.nearest(@from)
+  Area { from, to: from + @size() }
+}
+
+// This is the spot itself, for one that's inside.
+pub fn Area.nearest(self, spot: Point) -> Point {
+  Point(min(max(spot.x, @from.x), @to.x), min(max(spot.y, @from.y), @to.y))
+}
+
 // This is 0 for a spot that's inside.
 pub fn Area.distance(self, spot: Point) -> F64 {
-  (spot.x - min(max(spot.x, @from.x), @to.x)).hypot(spot.y - min(max(spot.y, @from.y), @to.y))
+  (spot - @nearest(spot)).length()
 }
 
 pub data Color { red: F64, green: F64, blue: F64 }

@@ -77,6 +77,7 @@ pub view Landscape() {
 
 fn animate(canvas: HTMLCanvasElement) {
   pen = canvas.get_context("2d") else return
+  header = document.element("header#title")
   var motion = Motion(game.journey), last_frame = await Window.next_frame()
   loop {
     now = await Window.next_frame()
@@ -85,7 +86,8 @@ fn animate(canvas: HTMLCanvasElement) {
     (width, height) = fit(canvas, pen)
     camera = Camera(width, height, motion.depth(), motion.overview)
     picture.draw(pen, camera, game.journey, game.frozen, motion, @pointed)
-    areas = captions.draw(pen, camera, motion, @labeled, game.journey.route())
+    ceiling = F64(header.offset_top + header.offset_height)
+    areas = captions.draw(pen, camera, motion, @labeled, game.journey.route(), ceiling)
     @painted = Targets { pen, camera, captions: areas }
   }
 }

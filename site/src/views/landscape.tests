@@ -288,3 +288,39 @@ test "the keyboard gets the same preview as the pointer, from every way and ever
     expect previews(tab) == ([], [])
   }
 }
+
+// Those of the picture's lowest 40 rows that have red lettering near a pin.
+fn red_rows(tab: BrowserTab, place: Place) -> List<Int> {
+  box = tab.bounding_box(css("canvas"))
+  x = Camera(box.width, box.height, 8.0 / 9.0, 1.0).to_screen(terrain.site(place)).x
+  bottom = box.height.to_int_clamped(0, 1000)
+  List
+    .filled_by(40, step => bottom - 1 - step)
+    .filter(y => [-9.0, -7.0, -5.0, -3.0, 3.0, 5.0, 7.0, 9.0].any(offset => {
+      pixel = tab.color_at(css("canvas"), x + offset, F64(y))
+      pixel.r > 110 and pixel.r > pixel.b + 40
+    }))
+}
+
+test "on a phone, the overview paints the last two ledges' labels, each on its own pin" {
+  set_time_limit(180s)
+  (width, height) = each((667, 375), (320, 568))
+  tab = open_game()
+  tab.resize(width, height)
+  tab.set_reduced_motion(true)
+  resume(
+    tab,
+    to_the_water_line + [:go(:panels), :let_pass, :go(:crates), :erase(:wreck), :go(:lamp), :keep],
+  )
+  tab.click("See the whole crater")
+
+  // The label of the memory that's open is the only red thing there.
+  rows = [("7", Place.crates), ("8", Place.lamp)].map(((key, place)) => {
+    tab.press(key)
+    wait(1s)
+    red_rows(tab, place)
+  })
+
+  expect rows.all(inked => inked.size >= 5)
+  expect (rows[0].max() else 0) < (rows[1].min() else 0)
+}
