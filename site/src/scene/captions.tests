@@ -84,3 +84,33 @@ test "each thing in the picture has its label, whole and clear of the toolbar" (
     }
   }
 }
+
+// The labels that are partly under another.
+fn Still.covered(self) -> List<Subject> {
+  @areas.keys().filter(subject => {
+    area = @areas[subject]
+    @areas.any(
+      (other, cover) => other != subject
+        and max(area.from.x, cover.from.x) < min(area.to.x, cover.to.x)
+        and max(area.from.y, cover.from.y) < min(area.to.y, cover.to.y)
+    )
+  })
+}
+
+test "on an upright phone, the planet, the friend and the crater each have a label of their own" {
+  journey = replay([
+    :go(:mast), :let_pass, :go(:tracks), :keep, :go(:gully), :keep, :go(:signpost), :let_pass,
+    :go(:pipeline), :let_pass, :go(:geyser), :erase(:order), :go(:crates), :let_pass,
+  ])
+  still = at_rest(journey, upright, false)
+  expect [Subject.planet, :friend, :crater].all(subject => still.is_whole(subject))
+  expect still.covered() == []
+}
+
+test "in the overview at the dust flats, the robot's label is clear of the places'" {
+  still = at_rest(replay([:go(:mast), :keep, :go(:tracks), :keep]), sideways, true)
+  expect [Subject.robot, :place(:rim), :place(:mast), :place(:tracks)].all(
+    subject => still.is_whole(subject)
+  )
+  expect still.covered() == []
+}
