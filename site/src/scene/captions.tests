@@ -114,3 +114,11 @@ test "in the overview at the dust flats, the robot's label is clear of the place
   )
   expect still.covered() == []
 }
+
+test "no label covers another" (seed: Int, is_overview: Bool) {
+  for journey in wander(seed) {
+    for letter in [narrow, wide] {
+      expect at_rest(journey, drawn_canvas(seed), is_overview, letter: letter).covered() == []
+    }
+  }
+}
