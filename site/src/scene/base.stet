@@ -51,6 +51,12 @@ pub fn top(camera: Camera) -> Point {
   foot + Point(150.0, -152.0) * scale
 }
 
+// The middle of its largest dome.
+pub fn dome(camera: Camera) -> Point {
+  (foot, scale) = placement(camera)
+  foot + Point(80.0, -45.0) * scale
+}
+
 pub fn draw(pen: Pen, camera: Camera, clarity: F64, finale: Finale) {
   (foot, scale) = placement(camera)
   tint = mix(mix(0.76, 0.52, clarity), 0.5, finale.windows)

@@ -10,6 +10,7 @@ import ./camera { Camera }
 import ./geometry { Area, Point, ease, scatter }
 import ./landmarks
 import ./motion { Motion }
+import ./spacing { Wish }
 import ./targets
 import ./terrain
 
@@ -35,11 +36,21 @@ pub fn draw(
   pen.font = "italic {size.round()}px 'Iowan Old Style', 'Palatino Linotype', Georgia, 'Liberation Serif', serif"
   widths = Map.of(captions, caption => (caption.subject, pen.measure_text(caption.text).width))
   areas = arrange(camera, motion, widths, route, ceiling)
-  for subject, spot in spots(camera, motion, route) {
-    if subject is :place(place) and is_pinned(place, motion) {
-      draw_pin(pen, camera.to_screen(terrain.site(place)), spot - Point(0.0, size * 0.7))
-    }
+  shown = spots(camera, motion, route)
 
+  // The pins go first, so that none is over a word. A label that has left its spot gets one too.
+  for subject, spot in shown {
+    thing = anchor(camera, motion, subject)
+    if areas.get(subject) is some(area) {
+      if is_pinned(subject, motion) or area.distance(spot) > size * 0.4 {
+        draw_pin(pen, thing, area.nearest(thing))
+      }
+    } else if is_pinned(subject, motion) {
+      draw_pin(pen, thing, spot - Point(0.0, size * 0.7))
+    }
+  }
+
+  for subject, spot in shown {
     pen.global_alpha = motion.clarity(subject)
     if captions.first_where(caption => caption.subject == subject) is some(caption) {
       draw_text(pen, caption, areas[subject])
@@ -63,15 +74,28 @@ fn arrange(
   ceiling: F64,
 ) -> Map<Subject, Area> {
   size = type_size(camera)
-  frame = Area { from: Point(4.0, ceiling), to: Point(camera.width - 4.0, camera.height - 2.0) }
-  var areas = Map<Subject, Area>()
+  picture = Area { from: Point(4.0, ceiling), to: Point(camera.width - 4.0, camera.height - 2.0) }
+  var wishes = List<Wish>()
   for subject, spot in spots(camera, motion, route) {
     width = widths.get(subject) else continue
     half = Point(width / 2.0 + size * 0.5, size * 0.7)
-    areas[subject] = Area { from: spot - half, to: spot + half }.moved_into(frame)
+    area = Area { from: spot - half, to: spot + half }.moved_into(picture)
+
+    // There's room under the slope, where a label on a pin hides nothing.
+    top = if is_pinned(subject, motion) { area.from.y } else { ceiling }
+    wishes.push(Wish { subject, area, frame: Area { ..picture, from: Point(picture.from.x, top) } })
   }
 
-  areas
+  wishes.sort_by(wish => readiness_to_move(wish.subject))
+  spacing.spread(wishes, robot_area(camera, motion))
+}
+
+// The places ahead move last, so a way's label stays at its landmark. The crater's can go anywhere.
+table readiness_to_move(subject: Subject) -> Int {
+  :place(place)             => -place.ledge
+  :friend                   => 1
+  :robot or :sun or :planet => 2
+  :crater                   => 3
 }
 
 // The things in the picture that can have a label, each with the best spot for it.
@@ -87,21 +111,40 @@ fn spots(camera: Camera, motion: Motion, route: [Place]) -> Map<Subject, Point> 
 }
 
 fn is_shown(camera: Camera, motion: Motion, place: Place, route: [Place]) -> Bool {
-  if is_pinned(place, motion) { return route.has(place) }
+  if is_pinned(:place(place), motion) { return route.has(place) }
 
-  // A wide picture reaches past the nearest ledges, to landmarks that are above it or below it.
+  // A wide picture reaches past the nearest ledges, to landmarks that are mostly above or below it.
   (foot, scale) = targets.placement(camera, place)
-  foot.y > 0.0 and landmarks.areas(place, foot, scale).any(area => area.from.y < camera.height)
+  foot.y > 0.0 and landmarks.areas(place, foot, scale).any(area => area.middle().y < camera.height)
 }
 
 // In the overview, only the places on the robot's route are labeled. Each hangs from a pin, which
 // stays when the label has gone.
-fn is_pinned(place: Place, motion: Motion) -> Bool { motion.overview > 0.6 and place != :door }
+fn is_pinned(subject: Subject, motion: Motion) -> Bool {
+  motion.overview > 0.6 and subject is :place(place) and place != :door
+}
 
 fn draw_pin(pen: Pen, from: Point, to: Point) {
   pen.global_alpha = 0.5
   brush.stroke_line(pen, [from, to], 1.0, "#fbeeda")
   brush.disc(pen, to, 2.0, "#fbeeda")
+}
+
+// The point on a thing where its pin goes in.
+fn anchor(camera: Camera, motion: Motion, subject: Subject) -> Point {
+  match subject {
+    :robot => robot_area(camera, motion).middle()
+    :sun => backdrop.sun(camera)
+    :planet => backdrop.planet(camera)
+    :crater => backdrop.far_wall(camera)
+    :friend | :place(:door) => base.dome(camera)
+    :place(place) => camera.to_screen(terrain.site(place))
+  }
+}
+
+fn robot_area(camera: Camera, motion: Motion) -> Area {
+  (foot, scale) = (camera.to_screen(motion.position()), camera.figure_scale())
+  Area { from: foot + Point(-24.0, -67.0) * scale, to: foot + Point(19.0, 0.0) * scale }
 }
 
 fn position(camera: Camera, motion: Motion, subject: Subject, size: F64) -> Point {
@@ -113,7 +156,7 @@ fn position(camera: Camera, motion: Motion, subject: Subject, size: F64) -> Poin
     :crater => backdrop.far_wall(camera)
     :place(:door) => beside_base(camera, motion, line * 0.5)
     :friend => beside_base(camera, motion, line * 1.5)
-    :place(place) if is_pinned(place, motion) => on_pin(camera, motion, place, size)
+    :place(place) if is_pinned(subject, motion) => on_pin(camera, motion, place, size)
     :place(place) => camera.to_screen(terrain.site(place) + Point(6.0, 8.0)) + line * 0.5
   }
 }

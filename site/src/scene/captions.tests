@@ -14,7 +14,7 @@ const narrow = 0.43
 const sideways = Point(334.0, 317.0)
 const upright = Point(320.0, 243.0)
 
-data Still { camera: Camera, areas: Map<Subject, Area> }
+data Still { camera: Camera, motion: Motion, areas: Map<Subject, Area> }
 
 fn at_rest(journey: Journey, canvas: Point, is_overview: Bool, letter: F64 = narrow) -> Still {
   var motion = Motion(journey)
@@ -26,7 +26,7 @@ fn at_rest(journey: Journey, canvas: Point, is_overview: Bool, letter: F64 = nar
     widths[subject] = F64(text.size) * letter * type_size(camera).round()
   }
 
-  Still { camera, areas: arrange(camera, motion, widths, journey.route(), header_height) }
+  Still { camera, motion, areas: arrange(camera, motion, widths, journey.route(), header_height) }
 }
 
 fn Still.is_whole(self, subject: Subject) -> Bool {
@@ -119,6 +119,23 @@ test "no label covers another" (seed: Int, is_overview: Bool) {
   for journey in wander(seed) {
     for letter in [narrow, wide] {
       expect at_rest(journey, drawn_canvas(seed), is_overview, letter: letter).covered() == []
+    }
+  }
+}
+
+test "a label stays near its own spot, and a way's stays on it" (seed: Int, is_overview: Bool) {
+  for journey in wander(seed) {
+    still = at_rest(journey, drawn_canvas(seed), is_overview)
+    size = type_size(still.camera)
+    for subject, spot in spots(still.camera, still.motion, journey.route()) {
+      area = still.areas.get(subject) else continue
+
+      // A pin can be any length, so long as the label hangs under its landmark.
+      level = if is_pinned(subject, still.motion) { area.middle().y } else { spot.y }
+      expect area.distance(Point(spot.x, level)) <= 5.0 * size
+      if subject is :place(place) and place != :door and journey.ways_down().has(place) {
+        expect area.distance(spot) == 0.0
+      }
     }
   }
 }

@@ -13,6 +13,10 @@ pub fn Area.size(self) -> Point { @to - @from }
 
 pub fn Area.middle(self) -> Point { (@from + @to) * 0.5 }
 
+pub fn Area.overlaps(self, other: Area) -> Bool {
+  @from.x < other.to.x and other.from.x < @to.x and @from.y < other.to.y and other.from.y < @to.y
+}
+
 // Slides it no further than it takes to be inside the frame.
 pub fn Area.moved_into(self, frame: Area) -> Area {
   from = Area { from: frame.from, to: frame.to - @size() }.nearest(@from)

@@ -324,3 +324,16 @@ test "on a phone, the overview paints the last two ledges' labels, each on its o
   expect rows.all(inked => inked.size >= 5)
   expect (rows[0].max() else 0) < (rows[1].min() else 0)
 }
+
+test "on a small phone whose labels are crowded, a tap on the end of “Front path” leads there" {
+  tab = open_game()
+  tab.resize(320, 568)
+  resume(tab, [
+    :go(:mast), :let_pass, :go(:tracks), :keep, :go(:gully), :keep, :go(:signpost), :let_pass,
+    :go(:pipeline), :let_pass, :go(:geyser), :erase(:order), :go(:crates), :let_pass,
+  ])
+
+  // This is too far from the lamp to count as a tap on that.
+  tap_landmark(tab, :lamp, 66.0, 32.0)
+  expect tab.texts(css("h2")) == ["Front path"]
+}
