@@ -378,6 +378,12 @@ test "sideways, the decision stays in view as one memory after another is compar
   phone.expect_in_reach(css(".recollection"))
 }
 
+test "at 844 by 390, the mark for an unread name doesn't push a conclusion out of view" {
+  phone = open_phone((844, 390))
+  resume(phone.tab, [:go(:cairn)])
+  expect phone.tab.bounding_box(css(".unkept")).height == line
+}
+
 test "on a laptop, an offer and the open memory are both in view" {
   laptop = open_phone((1280, 800))
   resume(laptop.tab, [:go(:mast), :keep, :go(:tracks), :keep, :go(:overlook)])

@@ -33,6 +33,9 @@ h2 { margin: 0; font: 400 1.7rem/1.1 var(--serif); letter-spacing: 0 }
   .scene { gap: 0.2rem; min-height: 0; padding: 0.5rem 0.75rem 0.6rem }
   h2 { font-size: 1.25rem }
   .prose, .recollection, .explanation { font-size: 0.95rem; line-height: 1.25 }
+
+  /* At 844 wide, this keeps the glove's offer to one line, with its mark for an unread name. */
+  .unkept { margin-right: -0.5rem }
   .explanation { gap: 0.25rem; margin-top: 0.25rem; padding-left: 0.75rem }
   .explanation .answer { font-size: 1.25rem }
 }
