@@ -49,6 +49,28 @@ fn Phone.expect_in_view(self, target: Str) {
   @expect_part_in_view(target, Point {}, Point(box.width, box.height))
 }
 
+// A line of the story is about this high on a phone.
+const line = 19.0
+
+// The first two lines of the stop's paragraph.
+fn Phone.expect_opening_in_view(self) {
+  prose = @tab.bounding_box(css(".prose"))
+  @expect_part_in_view(css(".prose"), Point {}, Point(prose.width, min(prose.height, 2.0 * line)))
+}
+
+fn Phone.expect_memories_in_view(self, count: Int) {
+  page = @tab.bounding_box(css("main"))
+  expect @tab.count(css(".slot")) == count
+  for slot in 1..=count { @expect_in_view(css(".slots li:nth-child({slot}) .slot")) }
+
+  // These stay put, so only the page would show that a cover had been scrolled off them.
+  expect @tab.bounding_box(css("main")) == page
+}
+
+const to_the_water_line: List<Move> = [
+  :go(:mast), :keep, :go(:tracks), :keep, :go(:overlook), :let_pass, :go(:signpost), :let_pass,
+]
+
 fn Phone.expect_robot_in_view(self, place: Place) {
   box = @tab.bounding_box(css("canvas"))
   camera = Camera(box.width, box.height, F64(place.ledge) / 9.0, 0.0)
@@ -224,12 +246,8 @@ test "on any phone, the switch is in view at the rim" {
 fn Phone.expect_freezing_in_view(self) {
   page = @tab.bounding_box(css("main"))
   @expect_in_view(css(".ask.cold"))
-  for slot in 1..=@tab.count(css(".slot")) {
-    @expect_in_view(css(".slots li:nth-child({slot}) .slot"))
-  }
-
-  // These stay put, so only the page would show that a cover had been scrolled off them.
   expect @tab.bounding_box(css("main")) == page
+  @expect_memories_in_view(8)
 }
 
 test "on any phone, a freezing slot's message is in view with all eight memories" {
@@ -417,28 +435,6 @@ test "on any phone, the help opens at its top, and explains the cold" {
   tab.tap("Close")
   expect tab.count(css("dialog")) == 0
 }
-
-// A line of the story is about this high on a phone.
-const line = 19.0
-
-// The first two lines of the stop's paragraph.
-fn Phone.expect_opening_in_view(self) {
-  prose = @tab.bounding_box(css(".prose"))
-  @expect_part_in_view(css(".prose"), Point {}, Point(prose.width, min(prose.height, 2.0 * line)))
-}
-
-fn Phone.expect_memories_in_view(self, count: Int) {
-  page = @tab.bounding_box(css("main"))
-  expect @tab.count(css(".slot")) == count
-  for slot in 1..=count { @expect_in_view(css(".slots li:nth-child({slot}) .slot")) }
-
-  // These stay put, so only the page would show that a cover had been scrolled off them.
-  expect @tab.bounding_box(css("main")) == page
-}
-
-const to_the_water_line: List<Move> = [
-  :go(:mast), :keep, :go(:tracks), :keep, :go(:overlook), :let_pass, :go(:signpost), :let_pass,
-]
 
 test "on a short phone, the game opens with its story, and scrolling reaches the choices" {
   set_time_limit(120s)
