@@ -1,5 +1,7 @@
 # Reviews
 
+The bugs in the two reviews of 2027-01-08 are fixed, and the owner has settled their questions. README.md gives the rules as they now stand.
+
 ## 2027-01-08, of 5e0fe46
 
 One small bug, in the layout. I found no breach of SPEC.md's three rules, no panic and no lost save.
