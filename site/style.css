@@ -153,7 +153,12 @@ dialog h2 { font: 400 1.5rem/1.2 var(--serif); outline: none }
   main:has(.offered):not(:has(.freezing)) {
     --slots-height: 0px;
 
-    .slots { order: 1; inset-block: 0 var(--decision-height); height: calc(var(--row-height) + 0.5rem); padding-block: 0 0.5rem }
+    .slots {
+      order: 1;
+      inset-block: 0 var(--decision-height);
+      height: calc(var(--row-height) + 0.5rem);
+      padding-block: 0 0.5rem;
+    }
   }
 }
 
@@ -166,7 +171,6 @@ dialog h2 { font: 400 1.5rem/1.2 var(--serif); outline: none }
     display: grid;
     grid-template: "stage story" auto "web web" auto ". ." var(--slots-height) / minmax(0, 1fr) minmax(0, 1fr);
     height: auto;
-    min-height: 0;
   }
 
   .stage { position: sticky; top: 0; height: calc(100dvh - var(--slots-height)) }

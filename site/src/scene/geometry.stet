@@ -29,9 +29,7 @@ pub fn Area.nearest(self, spot: Point) -> Point {
 }
 
 // This is 0 for a spot that's inside.
-pub fn Area.distance(self, spot: Point) -> F64 {
-  (spot - @nearest(spot)).length()
-}
+pub fn Area.distance(self, spot: Point) -> F64 { (spot - @nearest(spot)).length() }
 
 pub data Color { red: F64, green: F64, blue: F64 }
 pub Color is vector

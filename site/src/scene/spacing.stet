@@ -7,7 +7,8 @@ const gap = 1.0
 // The area that a label wants, and the frame that it has to stay in if it can't have that.
 pub data Wish { subject: Subject, area: Area, frame: Area }
 
-// Of two that want the same space, the earlier one has it. One that has to move keeps off the robot.
+// Of two that want the same space, the earlier one has it. One that has to move keeps off the
+// robot.
 pub fn spread(wishes: [Wish], robot: Area) -> Map<Subject, Area> {
   var placed = Map<Subject, Area>(), crowded = List<Wish>()
   for wish in wishes {
@@ -22,7 +23,8 @@ pub fn spread(wishes: [Wish], robot: Area) -> Map<Subject, Area> {
 
   for wish in crowded {
     // A picture that's too small to have a free space still shows every label.
-    placed[wish.subject] = nearest_space(wish.area, wish.frame, placed.values() + [robot]) else wish.area
+    placed[wish.subject] =
+      nearest_space(wish.area, wish.frame, placed.values() + [robot]) else wish.area
   }
 
   placed
@@ -30,8 +32,10 @@ pub fn spread(wishes: [Wish], robot: Area) -> Map<Subject, Area> {
 
 // Across and down, the nearest space is either level with the area or up against something.
 fn nearest_space(area: Area, frame: Area, taken: [Area]) -> Area? {
-  corners = [area.from]
-    + taken.flat_map(other => [other.from - area.size() - Point(gap, gap), other.to + Point(gap, gap)])
+  corners = [area.from] + taken.flat_map(other => [
+    other.from - area.size() - Point(gap, gap),
+    other.to + Point(gap, gap),
+  ])
   var best: Area? = none, least = frame.size().length()
   for across in corners {
     for down in corners {
