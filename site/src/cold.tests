@@ -1,11 +1,10 @@
 // The cold descent, as the player sees it.
 import test_tabs { BrowserTab, css, wait }
 
-import ./player {
-  erase, open_game, resume, resume_cold, to_the_cold_door, to_the_door, walk, walk_and_keep,
-  walk_and_trade, way,
+import ./player { erase, open_game, resume, resume_cold, walk, walk_and_keep, walk_and_trade, way }
+import ./routes {
+  to_the_cold_door, to_the_door, until_leaving, until_reaching, with_call_and_wreck,
 }
-import ./rules/journey { Move }
 import ./scene/camera { Camera }
 import ./scene/geometry { Point }
 import ./scene/terrain
@@ -28,15 +27,9 @@ fn narration(tab: BrowserTab) -> Text { tab.texts(css(".prose")).join(" ") }
 
 fn last_words(tab: BrowserTab) -> Text { tab.texts(css(".explanation p")).last() else "" }
 
-// It's full, with the wreck and the fall among its memories, and has let the knocking pass.
-const to_the_water_line: List<Move> = [
-  :go(:mast), :keep, :go(:tracks), :let_pass, :go(:gully), :keep, :go(:signpost), :let_pass,
-  :go(:pipeline), :let_pass,
-]
-
 test "while a slot is freezing, the ways give their true reasons, and the warning names them" {
   tab = open_game()
-  resume_cold(tab, to_the_water_line)
+  resume_cold(tab, with_call_and_wreck)
   expect tab.is_visible(choose) and tab.count(css(".slots.freezing")) == 1
   expect tab.texts(css(".choice:disabled span")) == ["The geyser", "Solar farm", "A bubble"]
   expect tab.texts(css(".choice small")) == ["because “I can end”", "needs “It is my home”"]
@@ -50,7 +43,7 @@ test "while a slot is freezing, the ways give their true reasons, and the warnin
 
 test "the cold waits for the robot to arrive" {
   tab = open_game()
-  resume_cold(tab, to_the_water_line[..8] + [:erase(:map), :erase(:order)])
+  resume_cold(tab, until_leaving(:signpost, with_call_and_wreck) + [:erase(:map), :erase(:order)])
   tab.click(way(1))
   expect tally(tab) == "6 of 8" and tab.count(css(".frozen")) == 0
   wait(2500ms)
@@ -59,7 +52,7 @@ test "the cold waits for the robot to arrive" {
   tab.press("8")
   expect tab.is_visible("Keep it")
 
-  resume_cold(tab, to_the_water_line[..8])
+  resume_cold(tab, until_leaving(:signpost, with_call_and_wreck))
   tab.click(way(1))
   expect tab.count(css(".slots.freezing")) == 0
   wait(2500ms)
@@ -68,14 +61,14 @@ test "the cold waits for the robot to arrive" {
 
 test "above the first freezing stop, all eight slots still work" {
   tab = open_game()
-  resume_cold(tab, to_the_cold_door[..7])
+  resume_cold(tab, until_reaching(:tent, to_the_cold_door))
   expect tab.texts(css(".ask"))
     == ["All eight slots are full. To keep this, choose a memory to erase."]
 }
 
 test "a descent that was saved before there were cold ones isn't cold" {
   tab = open_game()
-  resume(tab, to_the_door[..9])
+  resume(tab, until_reaching(:ice, to_the_door))
   expect tab.texts(css(".ask"))
     == ["All eight slots are full. To keep this, choose a memory to erase."]
   resume(tab, to_the_door)
@@ -139,7 +132,7 @@ test "a trade doesn't pay the cold, and no way can be taken until it's paid" {
 test "a robot that's full at every freezing stop gives up three memories" {
   set_time_limit(180s)
   tab = open_game()
-  resume_cold(tab, to_the_cold_door[..11])
+  resume_cold(tab, until_leaving(:ice, to_the_cold_door))
   walk(tab, 2)
   expect not tab.is_visible("Keep it") and tab.texts(css(".ask")) == [full]
   erase(tab, "A promise")

@@ -1,6 +1,7 @@
 import test_tabs { css, wait }
 
-import ./player { erase, open_game, to_the_cold_door, to_the_door, walk_and_keep, way }
+import ./player { erase, open_game, walk_and_keep, way }
+import ./routes { to_the_cold_door, to_the_door, until_leaving, until_reaching }
 import ./story/places { Place }
 
 with test_tabs
@@ -75,11 +76,11 @@ test "going down again in a tab that was left at an ending doesn't wipe a newer 
 
 // Every kind of decision is among these, with an opened memory as the last.
 const decisions: List<(List<Move>, Bool)> = [
-  (to_the_door[..1], false),
-  (to_the_door[..2], false),
+  (until_reaching(:cairn, to_the_door), false),
+  (until_leaving(:cairn, to_the_door), false),
   (to_the_door, false),
   (to_the_door + [:finish(:warmth)], false),
-  (to_the_door[..5], true),
+  (until_reaching(:overlook, to_the_door), true),
 ]
 
 test "no button in a tab that has missed a move changes the save" {
@@ -179,7 +180,7 @@ test "the switch in a tab that missed a move only brings it up to date" {
 
 test "a forged save can't get past a freezing slot" {
   tab = open_game()
-  moves = to_the_door[..10] + [:go(:panels), :keep, :finish(:stillness)]
+  moves = until_leaving(:ice, to_the_door) + [:go(:panels), :keep, :finish(:stillness)]
   tab.store(:local, "descent", json.encode(Save { moves, is_cold: true }))
   expect tab.count(css(".slot")) == 8 and tab.is_visible("1,150 m below the rim")
 }

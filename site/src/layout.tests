@@ -2,12 +2,14 @@
 import random
 import test_tabs { BoundingBox, BrowserTab, css, wait }
 
-import ./player {
-  open_game, resume, resume_cold, to_the_cold_door, to_the_door, walk, walk_and_keep, way,
+import ./player { open_game, resume, resume_cold, walk, walk_and_keep, way }
+import ./routes {
+  to_the_cold_door, to_the_door, until_leaving, until_reaching, with_call_and_tracks,
+  with_call_and_wreck,
 }
 import ./rules/explanation
 import ./rules/forecast
-import ./rules/journey { Journey, Move, replay }
+import ./rules/journey { Journey, replay }
 import ./rules/labels
 import ./rules/playthroughs { Position, positions }
 import ./scene/camera { Camera }
@@ -67,10 +69,6 @@ fn Phone.expect_memories_in_view(self, count: Int) {
   expect @tab.bounding_box(css("main")) == page
 }
 
-const to_the_water_line: List<Move> = [
-  :go(:mast), :keep, :go(:tracks), :keep, :go(:overlook), :let_pass, :go(:signpost), :let_pass,
-]
-
 fn Phone.expect_robot_in_view(self, place: Place) {
   box = @tab.bounding_box(css("canvas"))
   camera = Camera(box.width, box.height, F64(place.ledge) / 9.0, 0.0)
@@ -119,7 +117,7 @@ test "sideways, the door shows the robot and its answer, and each deed can be do
   phone = open_phone(each(sideways))
   tab = phone.tab
   for index, title in endings_at_the_door {
-    resume(tab, to_the_door[..to_the_door.size - 1])
+    resume(tab, until_leaving(:lamp, to_the_door))
     walk(tab, 1)
     expect tab.texts(css(".answer")) == ["I came because Ilse is cold, and I am carrying the heat."]
     phone.expect_in_view(css(".answer"))
@@ -224,7 +222,7 @@ test "sideways, a warning is shown whole when the decision had been half scrolle
   set_time_limit(120s)
   phone = open_phone(each(sideways))
   tab = phone.tab
-  resume(tab, each(to_the_door[..6], to_the_door[..]))
+  resume(tab, each(until_leaving(:overlook, to_the_door), to_the_door))
   for top in [-120.0, -70.0, 280.0] {
     tab.scroll_by(css(".slots"), 0.0, tab.bounding_box(css(".decision")).y - top)
     tab.tap("A voice")
@@ -254,9 +252,7 @@ test "on any phone, a freezing slot's message is in view with all eight memories
   set_time_limit(120s)
   phone = open_phone(each(sideways[..] + upright[..]))
   tab = phone.tab
-  resume_cold(tab, [
-    :go(:mast), :keep, :go(:tracks), :let_pass, :go(:gully), :keep, :go(:signpost), :let_pass,
-  ])
+  resume_cold(tab, until_leaving(:signpost, with_call_and_wreck))
   walk(tab, 1)
   phone.expect_freezing_in_view()
 
@@ -332,7 +328,7 @@ fn Phone.expect_offer_in_reach(self) {
 test "on any phone, an offer can be read while a slot is freezing, and hides no choice or memory" {
   set_time_limit(120s)
   phone = open_phone(each(sideways[..] + upright[..]))
-  resume_cold(phone.tab, to_the_water_line)
+  resume_cold(phone.tab, until_leaving(:signpost, with_call_and_tracks))
   walk(phone.tab, 1)
   expect phone.tab.count(css(".slot")) == 8
   phone.expect_freezing_in_view()
@@ -385,7 +381,7 @@ test "sideways, the decision stays in view as one memory after another is compar
   set_time_limit(120s)
   phone = open_phone(each(sideways))
   tab = phone.tab
-  resume(tab, [:go(:mast), :keep, :go(:tracks), :keep, :go(:overlook)])
+  resume(tab, until_reaching(:overlook, with_call_and_tracks))
   for key in ["6", "1", "4", "escape", "1"] {
     tab.press(key)
     phone.expect_in_view(css(".decision"))
@@ -404,7 +400,7 @@ test "at 844 by 390, the mark for an unread name doesn't push a conclusion out o
 
 test "on a laptop, an offer and the open memory are both in view" {
   laptop = open_phone((1280, 800))
-  resume(laptop.tab, [:go(:mast), :keep, :go(:tracks), :keep, :go(:overlook)])
+  resume(laptop.tab, until_reaching(:overlook, with_call_and_tracks))
   laptop.tab.click("The fall")
   for part in [".scene h3", ".unkept", ".decision .recollection"] {
     laptop.expect_in_view(css(part))
@@ -414,7 +410,7 @@ test "on a laptop, an offer and the open memory are both in view" {
 test "a gap in the account passes behind the slots" {
   (size, title) = each(((667, 375), "My face"), ((375, 667), "My name"))
   tab = open_phone(size).tab
-  resume_cold(tab, to_the_cold_door[..14])
+  resume_cold(tab, until_reaching(:crates, to_the_cold_door))
   wait(4s)
   (gap, slot) = (css(".account .gap:first-of-type"), css(".slot", text: title))
   tab.scroll_by(css(".slots"), 0.0, tab.bounding_box(gap).y - tab.bounding_box(slot).y - 10.0)
@@ -457,7 +453,7 @@ test "on the shortest phone, an offer can be read and answered while a slot is f
   set_time_limit(120s)
   phone = open_phone((568, 260))
   tab = phone.tab
-  resume_cold(tab, to_the_water_line)
+  resume_cold(tab, until_leaving(:signpost, with_call_and_tracks))
   walk(tab, 1)
   expect tab.has_text(css(".prose"), "A pipe runs down into the dark.")
   phone.expect_opening_in_view()
@@ -500,7 +496,7 @@ fn Phone.resize(edit self, size: (Int, Int)) {
 // The rim and a freezing slot's offer have the tallest decisions. The third stop is drawn.
 fn stops_to_try(size: (Int, Int)) -> List<Position> {
   descent = positions(size.0 + size.1, is_cold: size.0 % 2 == 0)
-  tallest = [[], to_the_water_line + [:go(:pipeline)]]
+  tallest = [[], until_reaching(:pipeline, with_call_and_tracks)]
   tallest.map(moves => Position { journey: replay(moves, is_cold: true), moves })
     + [descent[size.1 % descent.size]]
 }
@@ -559,7 +555,7 @@ test "upright, the robot's answer is in view at the door, and each deed can be d
   phone = open_phone(each((375, 667), (390, 664), (360, 640)))
   tab = phone.tab
   for index, title in endings_at_the_door {
-    resume(tab, to_the_door[..to_the_door.size - 1])
+    resume(tab, until_leaving(:lamp, to_the_door))
     walk(tab, 1)
     expect tab.texts(css(".answer")) == ["I came because Ilse is cold, and I am carrying the heat."]
     phone.expect_in_view(css(".answer"))
@@ -605,7 +601,7 @@ test "in any window, the deeds come after the robot's answer, which a phone has 
 test "on the shortest upright phone, the memories are in view while a slot is freezing" {
   set_time_limit(120s)
   phone = open_phone(each((320, 480), (320, 454)))
-  resume_cold(phone.tab, to_the_water_line)
+  resume_cold(phone.tab, until_leaving(:signpost, with_call_and_tracks))
   walk(phone.tab, 1)
   phone.expect_memories_in_view(8)
   phone.expect_in_reach(css(".unkept"))
@@ -617,7 +613,7 @@ test "on a small tablet, the memories are in view while an offer waits, and one 
   set_time_limit(120s)
   phone = open_phone(each((673, 841), (768, 880), (960, 540), (1280, 520)))
   tab = phone.tab
-  resume(tab, to_the_water_line[..4])
+  resume(tab, until_leaving(:tracks, with_call_and_tracks))
   walk(tab, 1)
   phone.expect_memories_in_view(8)
   tab.tap("The fall")

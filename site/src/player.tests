@@ -60,18 +60,3 @@ pub fn carry_the_cell_down(tab: BrowserTab) {
   walk_and_trade(tab, 2, "A drawing")
   walk(tab, 1)
 }
-
-// It arrives with a voice, both names, the cell, the window, its face, the frost and the lamp.
-pub const to_the_door: List<Move> = [
-  :go(:cairn), :keep, :go(:pod), :keep, :go(:overlook), :erase(:fall), :go(:tent), :erase(:order),
-  :go(:ice), :erase(:sunrise), :go(:panels), :erase(:map), :go(:crates), :let_pass, :go(:lamp),
-  :erase(:promise), :go(:door),
-]
-
-// It arrives in the cold with a voice, her name, the cell, the window, its face and the frost, and
-// a slot is freezing.
-pub const to_the_cold_door: List<Move> = [
-  :go(:cairn), :keep, :go(:pod), :keep, :go(:overlook), :erase(:fall), :go(:tent), :erase(:order),
-  :go(:ice), :erase(:sunrise), :erase(:map), :go(:panels), :erase(:promise), :go(:crates),
-  :let_pass, :erase(:own_name), :go(:lamp), :let_pass, :go(:door),
-]

@@ -2,7 +2,8 @@
 // whole page for a name that it has no memory of. Another tour takes every way by its picture.
 import test_tabs { BrowserTab, css, wait }
 
-import ./player { open_game, resume, resume_cold, to_the_cold_door }
+import ./player { open_game, resume, resume_cold }
+import ./routes { to_the_cold_door, until_reaching }
 import ./rules/explanation
 import ./rules/journey { Journey, Move, replay }
 import ./rules/labels
@@ -167,7 +168,7 @@ test "nothing that the cold adds to the page has a forgotten name" {
   set_time_limit(120s)
   tab = open_game()
   moves = to_the_cold_door + [:erase(:glove)]
-  for size in 9..=moves.size {
+  for size in until_reaching(:ice, moves).size..=moves.size {
     resume_cold(tab, moves[..size])
     journey = replay(moves[..size], is_cold: true)
     expect_page(tab, journey, narration.scene(journey))

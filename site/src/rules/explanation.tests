@@ -1,4 +1,4 @@
-import ../player { to_the_cold_door }
+import ../routes { to_the_cold_door, until_leaving }
 import ../story/memories { first_memories }
 import ./journey { Move, replay }
 import ./playthroughs { wander }
@@ -58,8 +58,12 @@ test "the cold's toll counts only the memories that were given up to a freezing 
   (moves, toll) = each(
     (to_the_cold_door + [:erase(:frost)], ", and three memories."),
     (to_the_cold_door + [:erase(:frost), :erase(:voice)], ", and three memories."),
-    (to_the_cold_door[..18] + [:erase(:frost), :go(:door)], ", and two memories."),
-    (to_the_cold_door[..16] + [:erase(:frost)] + to_the_cold_door[16..], ", and two memories."),
+    (until_leaving(:lamp, to_the_cold_door) + [:erase(:frost), :go(:door)], ", and two memories."),
+    (
+      until_leaving(:crates, to_the_cold_door)
+        + [:erase(:frost), :go(:lamp), :let_pass, :go(:door)],
+      ", and two memories.",
+    ),
   )
   expect explain(replay(moves, is_cold: true)).remainder
     .ends_with("I hope that they were small. The cold took three slots{toll}")

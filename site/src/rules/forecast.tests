@@ -1,10 +1,11 @@
 import random
 
-import ../player { to_the_cold_door }
+import ../routes { to_the_cold_door, to_the_door, until_leaving, until_reaching }
 import ./journey { replay }
 import ./playthroughs { wander }
 
-const hopeful: [Move; _] = [:go(:cairn), :keep, :go(:pod), :keep, :go(:overlook), :erase(:fall)]
+// The robot believes that she is alive, and that she waits for it.
+const hopeful: List<Move> = until_leaving(:overlook, to_the_door)
 
 test "a forecast follows a loss through the beliefs that rest on it" {
   expect of(replay(hopeful), :erase(:glove)) == Forecast {
@@ -32,16 +33,16 @@ test "a label that loses its name is lost, but not one that the offer betters" {
     == [:friend, :place(:cairn)]
 
   // The sign turns "Halcyon" into "Home".
-  expect of(replay(hopeful[..] + [:go(:signpost)]), :erase(:cell)).lost_labels == [:place(:pod)]
+  expect of(replay(hopeful + [:go(:signpost)]), :erase(:cell)).lost_labels == [:place(:pod)]
 }
 
 test "a full mind is still told what an offer could bring" {
-  expect prospects(replay(hopeful[..5])) == [:alive, :waiting]
+  expect prospects(replay(until_reaching(:overlook, hopeful))) == [:alive, :waiting]
   expect prospects(replay([:go(:mast)])) == []
 }
 
 test "a trade misses the prospects that needed the erased memory" {
-  now = replay(hopeful[..5])
+  now = replay(until_reaching(:overlook, hopeful))
   expect missed(now, :glove) == [:alive, :waiting]
   expect missed(now, :own_name) == [:waiting]
   expect missed(now, :fall) == []
@@ -50,7 +51,7 @@ test "a trade misses the prospects that needed the erased memory" {
 
 test "the map fits something below until the robot has passed the sign" {
   expect fits_below(replay(hopeful), :map)
-  expect not fits_below(replay(hopeful[..] + [:go(:tent)]), :map)
+  expect not fits_below(replay(hopeful + [:go(:tent)]), :map)
 }
 
 // Whether some belief needs both this memory and one that was found below the ledge.

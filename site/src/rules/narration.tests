@@ -1,4 +1,4 @@
-import ../player { to_the_cold_door }
+import ../routes { to_the_cold_door }
 import ../story/endings { Ending, epilogue }
 import ../story/names { Name }
 import ./journey { Move, replay }

@@ -1,6 +1,7 @@
 // Where the labels go, once the picture has come to rest.
 import random
 
+import ../routes { to_crowded_labels }
 import ../rules/journey { Journey, Move, replay }
 import ../rules/playthroughs { wander }
 
@@ -98,10 +99,7 @@ fn Still.covered(self) -> List<Subject> {
 }
 
 test "on an upright phone, the planet, the friend and the crater each have a label of their own" {
-  journey = replay([
-    :go(:mast), :let_pass, :go(:tracks), :keep, :go(:gully), :keep, :go(:signpost), :let_pass,
-    :go(:pipeline), :let_pass, :go(:geyser), :erase(:order), :go(:crates), :let_pass,
-  ])
+  journey = replay(to_crowded_labels)
   still = at_rest(journey, upright, false)
   expect [Subject.planet, :friend, :crater].all(subject => still.is_whole(subject))
   expect still.covered() == []

@@ -2,7 +2,8 @@ import random
 import test_tabs { BrowserTab, css, wait }
 
 import ../rules/journey { Move, replay }
-import ../player { open_game, resume, to_the_door, walk, walk_and_keep, walk_and_trade }
+import ../player { open_game, resume, walk, walk_and_keep, walk_and_trade }
+import ../routes { to_the_door, until_reaching, with_call_and_tracks }
 
 with test_tabs
 
@@ -103,7 +104,7 @@ test "a trade says when it erases the offer's only partner" {
 
 test "a trade can miss some of what an offer holds out, or none of it" {
   tab = open_game()
-  resume(tab, [:go(:mast), :keep, :go(:tracks), :keep, :go(:overlook)])
+  resume(tab, until_reaching(:overlook, with_call_and_tracks))
   expect warning_for(tab, "The last call") is [
     ..,
     "I would come to believe “She is alive”, “She waits for me”.",

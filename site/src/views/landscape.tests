@@ -1,10 +1,9 @@
 import test_tabs { BrowserTab, TestColor, css, wait }
 
-import ../player {
-  carry_the_cell_down, erase, open_game, resume, resume_cold, to_the_cold_door, to_the_door,
-  walk_and_keep, way,
+import ../player { carry_the_cell_down, erase, open_game, resume, resume_cold, walk_and_keep, way }
+import ../routes {
+  to_crowded_labels, to_the_cold_door, to_the_door, until_leaving, until_reaching, with_the_wreck,
 }
-import ../rules/journey { Move }
 import ../scene/base
 import ../scene/camera { Camera }
 import ../scene/geometry { Point }
@@ -117,7 +116,7 @@ fn lamps(tab: BrowserTab, place: Place) -> Text {
 test "the robot has an ice-blue lamp for each frozen slot" {
   tab = open_game()
   tab.set_reduced_motion(true)
-  resume_cold(tab, to_the_cold_door[..10])
+  resume_cold(tab, until_reaching(:ice, to_the_cold_door) + [:erase(:sunrise)])
   expect lamps(tab, :ice) == "oooooooo"
   erase(tab, "The map")
   expect lamps(tab, :ice) == "ooooooo*"
@@ -161,16 +160,11 @@ test "a click on a landmark goes there, but not past an offer or by a closed way
 test "on a phone, the end of the uplink's label leads to the uplink" {
   tab = open_game()
   tab.resize(390, 800)
-  resume(tab, to_the_door[..6])
+  resume(tab, until_leaving(:overlook, to_the_door))
   wait(1s)
   click_canvas(tab, 470.0, 136.0)
   expect tab.texts(css("h2")) == ["Corvane uplink"]
 }
-
-const to_the_water_line: List<Move> = [
-  :go(:mast), :let_pass, :go(:tracks), :let_pass, :go(:gully), :keep, :go(:signpost), :let_pass,
-  :go(:pipeline), :let_pass,
-]
 
 // The spot is in the world's units from the foot of a landmark on the next ledge.
 fn tap_landmark(tab: BrowserTab, place: Place, x: F64, y: F64) {
@@ -189,7 +183,7 @@ test "on a phone, a tap high on the geyser's plume leads to the geyser" {
   (width, height) = each((390, 800), (844, 390), (667, 375))
   tab = open_game()
   tab.resize(width, height)
-  resume(tab, to_the_water_line)
+  resume(tab, with_the_wreck)
   tap_landmark(tab, :geyser, -10.0, -166.0)
   expect tab.texts(css("h2")) == ["The geyser"]
 }
@@ -197,7 +191,7 @@ test "on a phone, a tap high on the geyser's plume leads to the geyser" {
 test "on a phone, a tap on the lower end of the pipe leads to the water line" {
   tab = open_game()
   tab.resize(390, 800)
-  resume(tab, to_the_water_line[..8])
+  resume(tab, until_leaving(:signpost, with_the_wreck))
   tap_landmark(tab, :pipeline, 160.0, 57.0)
   expect tab.texts(css("h2")) == ["Water line"]
 }
@@ -205,7 +199,7 @@ test "on a phone, a tap on the lower end of the pipe leads to the water line" {
 test "on a large screen, a tap on the tip of the wreck's aerial leads to the gully" {
   tab = open_game()
   tab.resize(1920, 1080)
-  resume(tab, to_the_water_line[..4])
+  resume(tab, until_leaving(:tracks, with_the_wreck))
   tap_landmark(tab, :gully, 8.0, -55.0)
   expect tab.texts(css("h2")) == ["The gully"]
 }
@@ -253,7 +247,7 @@ fn is_lit(tab: BrowserTab, to: Place) -> Bool {
 
 test "the keyboard can see which landmark a way leads to" {
   tab = open_game()
-  resume(tab, to_the_door[..2])
+  resume(tab, until_leaving(:cairn, to_the_door))
   wait(3s)
   tab.focus(way(3))
   wait(1s)
@@ -272,7 +266,7 @@ test "the keyboard gets the same preview as the pointer, from every way and ever
   set_time_limit(180s)
   tab = open_game()
   tab.set_reduced_motion(true)
-  resume(tab, to_the_door[..2])
+  resume(tab, until_leaving(:cairn, to_the_door))
   ways = List.filled_by(3, index => way(index + 1))
   slots = tab.texts(css(".slot")).map(title => css(".slot", text: title))
   for control in ways + slots {
@@ -310,7 +304,7 @@ test "on a phone, the overview paints the last two ledges' labels, each on its o
   tab.set_reduced_motion(true)
   resume(
     tab,
-    to_the_water_line + [:go(:panels), :let_pass, :go(:crates), :erase(:wreck), :go(:lamp), :keep],
+    with_the_wreck + [:go(:panels), :let_pass, :go(:crates), :erase(:wreck), :go(:lamp), :keep],
   )
   tab.click("See the whole crater")
 
@@ -328,10 +322,7 @@ test "on a phone, the overview paints the last two ledges' labels, each on its o
 test "on a small phone whose labels are crowded, a tap on the end of “Front path” leads there" {
   tab = open_game()
   tab.resize(320, 568)
-  resume(tab, [
-    :go(:mast), :let_pass, :go(:tracks), :keep, :go(:gully), :keep, :go(:signpost), :let_pass,
-    :go(:pipeline), :let_pass, :go(:geyser), :erase(:order), :go(:crates), :let_pass,
-  ])
+  resume(tab, to_crowded_labels)
 
   // This is too far from the lamp to count as a tap on that.
   tap_landmark(tab, :lamp, 66.0, 32.0)
