@@ -1,6 +1,8 @@
 import test_tabs { css, open_tab, wait }
 
-import ./player { carry_the_cell_down, erase, open_game, walk, walk_and_keep, way }
+import ./player {
+  carry_the_cell_down, erase, open_game, walk, walk_and_keep, walk_and_pass, walk_and_trade, way,
+}
 
 with test_tabs
 
@@ -122,7 +124,7 @@ test "a robot that gives up every name reaches its ending without showing one" {
     },
     () => {
       for number in [1, 2, 1, 3, 1] { walk_and_keep(tab, number) }
-      for title in ["Sunrise", "The fall", "Frost"] { player.walk_and_trade(tab, 2, title) }
+      for title in ["Sunrise", "The fall", "Frost"] { walk_and_trade(tab, 2, title) }
       walk(tab, 1)
       tab.click(way(1))
     },
@@ -147,8 +149,7 @@ test "an experience is told only while it's offered or held, and one that passes
   expect tab.is_visible("Four letters, stitched in red on the cuff of a glove: Ilse.")
   erase(tab, "Her name")
   expect tab.count(css(".recollection")) == 0
-  walk(tab, 2)
-  tab.click("Let it pass")
+  walk_and_pass(tab, 2)
   expect tab.count(css(".recollection")) == 0 and tab.count(css(".slot")) == 6
 }
 

@@ -1,10 +1,14 @@
 // The cold descent, as the player sees it.
+import json { Json }
 import test_tabs { BrowserTab, css, wait }
 
-import ./player { erase, open_game, resume, resume_cold, walk, walk_and_keep, walk_and_trade, way }
+import ./player {
+  erase, open_game, resume, walk, walk_and_keep, walk_and_pass, walk_and_trade, way,
+}
 import ./routes {
   to_the_cold_door, to_the_door, until_leaving, until_reaching, with_call_and_wreck,
 }
+import ./rules/journey { Move }
 import ./scene/camera { Camera }
 import ./scene/geometry { Point }
 import ./scene/terrain
@@ -29,7 +33,7 @@ fn last_words(tab: BrowserTab) -> Text { tab.texts(css(".explanation p")).last()
 
 test "while a slot is freezing, the ways give their true reasons, and the warning names them" {
   tab = open_game()
-  resume_cold(tab, with_call_and_wreck)
+  resume(tab, with_call_and_wreck, is_cold: true)
   expect tab.is_visible(choose) and tab.count(css(".slots.freezing")) == 1
   expect tab.texts(css(".choice:disabled span")) == ["The geyser", "Solar farm", "A bubble"]
   expect tab.texts(css(".choice small")) == ["because “I can end”", "needs “It is my home”"]
@@ -43,7 +47,11 @@ test "while a slot is freezing, the ways give their true reasons, and the warnin
 
 test "the cold waits for the robot to arrive" {
   tab = open_game()
-  resume_cold(tab, until_leaving(:signpost, with_call_and_wreck) + [:erase(:map), :erase(:order)])
+  resume(
+    tab,
+    until_leaving(:signpost, with_call_and_wreck) + [:erase(:map), :erase(:order)],
+    is_cold: true,
+  )
   tab.click(way(1))
   expect tally(tab) == "6 of 8" and tab.count(css(".frozen")) == 0
   wait(2500ms)
@@ -52,7 +60,7 @@ test "the cold waits for the robot to arrive" {
   tab.press("8")
   expect tab.is_visible("Keep it")
 
-  resume_cold(tab, until_leaving(:signpost, with_call_and_wreck))
+  resume(tab, until_leaving(:signpost, with_call_and_wreck), is_cold: true)
   tab.click(way(1))
   expect tab.count(css(".slots.freezing")) == 0
   wait(2500ms)
@@ -61,17 +69,25 @@ test "the cold waits for the robot to arrive" {
 
 test "above the first freezing stop, all eight slots still work" {
   tab = open_game()
-  resume_cold(tab, until_reaching(:tent, to_the_cold_door))
+  resume(tab, until_reaching(:tent, to_the_cold_door), is_cold: true)
   expect tab.texts(css(".ask"))
     == ["All eight slots are full. To keep this, choose a memory to erase."]
 }
 
+// This is how a descent was saved before there were cold ones.
+data OldSave { moves: List<Move> }
+OldSave is Json
+
+fn resume_old_save(tab: BrowserTab, moves: List<Move>) {
+  tab.store(:local, "descent", json.encode(OldSave { moves }))
+}
+
 test "a descent that was saved before there were cold ones isn't cold" {
   tab = open_game()
-  resume(tab, until_reaching(:ice, to_the_door))
+  resume_old_save(tab, until_reaching(:ice, to_the_door))
   expect tab.texts(css(".ask"))
     == ["All eight slots are full. To keep this, choose a memory to erase."]
-  resume(tab, to_the_door)
+  resume_old_save(tab, to_the_door)
   tab.reload()
   expect tally(tab) == "8 of 8" and tab.count(css(".choice:enabled")) == 6
   expect last_words(tab).ends_with("There are 2 gaps in my account. I hope that they were small.")
@@ -79,7 +95,7 @@ test "a descent that was saved before there were cold ones isn't cold" {
 
 test "at the door, the explanation and the deeds wait for the erasure" {
   tab = open_game()
-  resume_cold(tab, to_the_cold_door)
+  resume(tab, to_the_cold_door, is_cold: true)
   expect tab.texts(css(".decision")) == [choose] and tab.count(css(".explanation")) == 0
   erase(tab, "My face")
   expect narration(tab).ends_with("I look through what I have. A slot has frozen.")
@@ -97,11 +113,6 @@ fn click_solar_farm(tab: BrowserTab) {
   tab.pointer_down()
   tab.pointer_up()
   wait(2500ms)
-}
-
-fn walk_and_pass(tab: BrowserTab, number: Int) {
-  walk(tab, number)
-  tab.click("Let it pass")
 }
 
 test "a trade doesn't pay the cold, and no way can be taken until it's paid" {
@@ -132,7 +143,7 @@ test "a trade doesn't pay the cold, and no way can be taken until it's paid" {
 test "a robot that's full at every freezing stop gives up three memories" {
   set_time_limit(180s)
   tab = open_game()
-  resume_cold(tab, until_leaving(:ice, to_the_cold_door))
+  resume(tab, until_leaving(:ice, to_the_cold_door), is_cold: true)
   walk(tab, 2)
   expect not tab.is_visible("Keep it") and tab.texts(css(".ask")) == [full]
   erase(tab, "A promise")
@@ -213,7 +224,7 @@ fn do_deed(tab: BrowserTab, deed: Str) { tab.click(css(".choice span", text: dee
 test "an ending that's reached in the cold stays marked, and the next descent is cold too" {
   set_time_limit(180s)
   tab = open_game()
-  resume_cold(tab, to_the_cold_door + [:erase(:reflection)])
+  resume(tab, to_the_cold_door + [:erase(:reflection)], is_cold: true)
   do_deed(tab, "Fit the spare cell")
   expect tab.is_visible("Endings found: 1 of 8, 1 in the cold")
   expect tab.texts(css(".found")) == ["Warmth in the cold"]
@@ -239,7 +250,7 @@ test "an ending that's reached in the cold stays marked, and the next descent is
 test "after a cold descent, she tells the robot five things at a time" {
   tab = open_game()
   moves = to_the_cold_door + [:erase(:reflection)]
-  resume_cold(tab, moves)
+  resume(tab, moves, is_cold: true)
   expect not tab.is_visible("If I keep this")
   do_deed(tab, "Knock three times")
   expect narration(tab).ends_with("Ilse tells me everything I have lost, five things at a time.")

@@ -2,7 +2,7 @@
 import random
 import test_tabs { BoundingBox, BrowserTab, css, wait }
 
-import ./player { open_game, resume, resume_cold, walk, walk_and_keep, way }
+import ./player { open_game, resume, walk, walk_and_keep, way }
 import ./routes {
   to_the_cold_door, to_the_door, until_leaving, until_reaching, with_call_and_tracks,
   with_call_and_wreck,
@@ -138,7 +138,7 @@ fn wordiness(journey: Journey) -> Int {
 }
 
 fn Phone.expect_stop_in_view(self, stop: Position) {
-  @resume_at(stop)
+  resume(@tab, stop.moves, is_cold: stop.journey.is_cold)
   expect not @tab.overflows_horizontally(css("html, .slot"))
   @expect_robot_in_view(stop.journey.place)
   @expect_in_view(css(".slots"))
@@ -252,7 +252,7 @@ test "on any phone, a freezing slot's message is in view with all eight memories
   set_time_limit(120s)
   phone = open_phone(each(sideways[..] + upright[..]))
   tab = phone.tab
-  resume_cold(tab, until_leaving(:signpost, with_call_and_wreck))
+  resume(tab, until_leaving(:signpost, with_call_and_wreck), is_cold: true)
   walk(tab, 1)
   phone.expect_freezing_in_view()
 
@@ -289,7 +289,7 @@ test "upright, every freezing stop has its decision and its slots in view" {
   set_time_limit(300s)
   phone = open_phone(each(upright))
   for stop in freezing_stops() {
-    resume_cold(phone.tab, stop.moves)
+    resume(phone.tab, stop.moves, is_cold: true)
     for part in [".decision", ".slots"] { phone.expect_in_view(css(part)) }
   }
 }
@@ -312,7 +312,7 @@ test "sideways, every answer is in view at the door once its slot has frozen" {
   }
 
   // The erasure brings the answer into view, wherever the page had been scrolled to.
-  resume_cold(phone.tab, to_the_cold_door)
+  resume(phone.tab, to_the_cold_door, is_cold: true)
   phone.tab.tap("Frost")
   phone.expect_in_reach(css("footer"))
   phone.tab.tap("Erase it")
@@ -328,7 +328,7 @@ fn Phone.expect_offer_in_reach(self) {
 test "on any phone, an offer can be read while a slot is freezing, and hides no choice or memory" {
   set_time_limit(120s)
   phone = open_phone(each(sideways[..] + upright[..]))
-  resume_cold(phone.tab, until_leaving(:signpost, with_call_and_tracks))
+  resume(phone.tab, until_leaving(:signpost, with_call_and_tracks), is_cold: true)
   walk(phone.tab, 1)
   expect phone.tab.count(css(".slot")) == 8
   phone.expect_freezing_in_view()
@@ -344,17 +344,13 @@ fn offers_by_place() -> List<List<Position>> {
     .map(place => drawn.filter(at => at.journey.place == place))
 }
 
-fn Phone.resume_at(self, stop: Position) {
-  if stop.journey.is_cold { resume_cold(@tab, stop.moves) } else { resume(@tab, stop.moves) }
-}
-
 test "on any phone, every offer can be read, and leaves the decision and the slots in view" {
   set_time_limit(300s)
   phone = open_phone(each(sideways[..] + upright[..]))
   wordiest = offers_by_place()
     .map(offers => offers.max_by(at => wordiness(at.journey)) else panic("a descent stops here"))
   for stop in wordiest + freezing_stops().filter(at => at.journey.offer is not none) {
-    phone.resume_at(stop)
+    resume(phone.tab, stop.moves, is_cold: stop.journey.is_cold)
     page = phone.tab.bounding_box(css("main"))
     for part in [".decision", ".slots"] { phone.expect_in_view(css(part)) }
     expect page.y == 0.0 and phone.tab.bounding_box(css("main")) == page
@@ -370,7 +366,7 @@ test "on any phone, every offer can be read while a memory with a long warning i
         .flat_map(at => at.journey.mind.memories.map(held => (at, held)))
         .max_by(((at, held)) => warning_length(at.journey, held))
       else panic("a descent stops here")
-    phone.resume_at(stop)
+    resume(phone.tab, stop.moves, is_cold: stop.journey.is_cold)
     phone.tab.tap(css(".slot", text: memory.title))
     for part in [".consequences", ".erase"] { phone.expect_in_view(css(part)) }
     phone.expect_offer_in_reach()
@@ -410,7 +406,7 @@ test "on a laptop, an offer and the open memory are both in view" {
 test "a gap in the account passes behind the slots" {
   (size, title) = each(((667, 375), "My face"), ((375, 667), "My name"))
   tab = open_phone(size).tab
-  resume_cold(tab, until_reaching(:crates, to_the_cold_door))
+  resume(tab, until_reaching(:crates, to_the_cold_door), is_cold: true)
   wait(4s)
   (gap, slot) = (css(".account .gap:first-of-type"), css(".slot", text: title))
   tab.scroll_by(css(".slots"), 0.0, tab.bounding_box(gap).y - tab.bounding_box(slot).y - 10.0)
@@ -453,7 +449,7 @@ test "on the shortest phone, an offer can be read and answered while a slot is f
   set_time_limit(120s)
   phone = open_phone((568, 260))
   tab = phone.tab
-  resume_cold(tab, until_leaving(:signpost, with_call_and_tracks))
+  resume(tab, until_leaving(:signpost, with_call_and_tracks), is_cold: true)
   walk(tab, 1)
   expect tab.has_text(css(".prose"), "A pipe runs down into the dark.")
   phone.expect_opening_in_view()
@@ -523,7 +519,7 @@ test "in any sideways window, a stop begins with the memories and the start of i
   for size in windows(true) {
     phone.resize(size)
     for stop in stops_to_try(size) {
-      phone.resume_at(stop)
+      resume(phone.tab, stop.moves, is_cold: stop.journey.is_cold)
       phone.expect_opening_in_view()
       phone.expect_in_view(css(".slots"))
     }
@@ -536,7 +532,7 @@ test "in any window, scrolling reaches the end of the story and the last choice"
   for size in windows(each(true, false)) {
     phone.resize(size)
     for index, stop in stops_to_try(size) {
-      phone.resume_at(stop)
+      resume(phone.tab, stop.moves, is_cold: stop.journey.is_cold)
 
       // An open memory makes the decision taller still.
       if index == 2 { phone.tab.press("1") }
@@ -589,7 +585,7 @@ test "in any window, the deeds come after the robot's answer, which a phone has 
     for stop in arrivals {
       // It has to come from somewhere else to count as an arrival.
       resume(phone.tab, [])
-      phone.resume_at(stop)
+      resume(phone.tab, stop.moves, is_cold: stop.journey.is_cold)
       answer = phone.tab.bounding_box(css(".answer"))
       expect answer.y + answer.height <= phone.tab.bounding_box(css(".decision")).y
       if size.0 >= 360 and size.1 >= 640 { phone.expect_in_view(css(".answer")) }
@@ -601,7 +597,7 @@ test "in any window, the deeds come after the robot's answer, which a phone has 
 test "on the shortest upright phone, the memories are in view while a slot is freezing" {
   set_time_limit(120s)
   phone = open_phone(each((320, 480), (320, 454)))
-  resume_cold(phone.tab, until_leaving(:signpost, with_call_and_tracks))
+  resume(phone.tab, until_leaving(:signpost, with_call_and_tracks), is_cold: true)
   walk(phone.tab, 1)
   phone.expect_memories_in_view(8)
   phone.expect_in_reach(css(".unkept"))
@@ -629,7 +625,7 @@ test "in any window, the memories are in view while an offer waits or a slot is 
   for index, size in windows(each(true, false)) {
     phone.resize(size)
     for stop in [freezing[index % freezing.size], offers[(size.0 + size.1) % offers.size]] {
-      phone.resume_at(stop)
+      resume(phone.tab, stop.moves, is_cold: stop.journey.is_cold)
       expect phone.tab.bounding_box(css("main")).y == 0.0
       phone.expect_memories_in_view(stop.journey.mind.memories.size)
     }

@@ -1,7 +1,7 @@
 // Reading an experience before choosing whether to keep it.
 import test_tabs { BrowserTab, css, wait }
 
-import ./player { erase, open_game, resume, walk, walk_and_keep, way }
+import ./player { erase, open_game, resume, walk, walk_and_keep, walk_and_pass, way }
 
 with test_tabs
 
@@ -39,8 +39,7 @@ test "an offer is told on arrival and after a reload, and turns gold when it's k
 
 test "an offer that's let pass goes with its heading, and the next one is told" {
   tab = open_game()
-  walk(tab, 1)
-  tab.click("Let it pass")
+  walk_and_pass(tab, 1)
   for words in [heading, "Nine seconds of radio"] { expect not tab.has_text(css("main"), words) }
   expect tab.texts(css(".tally b")) == ["6 of 8"]
   walk(tab, 2)
@@ -65,11 +64,7 @@ test "an offer stays beside an open memory, and turns gold when it's traded for"
 
 test "an offer has a name in it only while the robot holds a memory of that name" {
   tab = open_game()
-  for number in [1, 2, 1] {
-    walk(tab, number)
-    tab.click("Let it pass")
-  }
-
+  for number in [1, 2, 1] { walk_and_pass(tab, number) }
   walk(tab, 2)
   sign = "The sign said Halcyon, 2 km. Under that, in paint: “Wipe your treads.”"
   expect_offered(tab, sign)
@@ -93,8 +88,7 @@ test "a name that only the offer would give is marked as unread, until it's kept
   expect not tab.screen().contains("Ilse")
   tab.click("Keep it")
   expect_kept(tab, "Four letters, stitched in red on the cuff of a glove: Ilse.")
-  walk(tab, 2)
-  tab.click("Let it pass")
+  walk_and_pass(tab, 2)
   walk(tab, 2)
   expect_offered(
     tab,
@@ -119,11 +113,7 @@ test "an offer is told in the same way while a slot is freezing" {
   tab.click("Cold descent")
   walk_and_keep(tab, 1)
   walk_and_keep(tab, 2)
-  for number in [1, 2] {
-    walk(tab, number)
-    tab.click("Let it pass")
-  }
-
+  for number in [1, 2] { walk_and_pass(tab, number) }
   walk(tab, 1)
   expect tab.count(css(".freezing")) == 1
   expect_offered(tab, "Three knocks in the pipe, a rest, and three more. Pipes do not count.")

@@ -10,19 +10,12 @@ pub fn open_game() -> BrowserTab {
   tab
 }
 
-data SavedMoves { moves: List<Move> }
-SavedMoves is Json
-
-// This is how a descent was saved before there were cold ones.
-pub fn resume(tab: BrowserTab, moves: List<Move>) {
-  tab.store(:local, "descent", json.encode(SavedMoves { moves }))
-}
-
 data SavedDescent { moves: List<Move>, is_cold: Bool }
 SavedDescent is Json
 
-pub fn resume_cold(tab: BrowserTab, moves: List<Move>) {
-  tab.store(:local, "descent", json.encode(SavedDescent { moves, is_cold: true }))
+// Skips to where these moves lead, as if another tab had played them.
+pub fn resume(tab: BrowserTab, moves: List<Move>, is_cold: Bool = false) {
+  tab.store(:local, "descent", json.encode(SavedDescent { moves, is_cold }))
 }
 
 // Ways are counted from 1, from the top of the list.
@@ -36,6 +29,11 @@ pub fn walk(tab: BrowserTab, number: Int) {
 pub fn walk_and_keep(tab: BrowserTab, number: Int) {
   walk(tab, number)
   tab.click("Keep it")
+}
+
+pub fn walk_and_pass(tab: BrowserTab, number: Int) {
+  walk(tab, number)
+  tab.click("Let it pass")
 }
 
 pub fn erase(tab: BrowserTab, title: Str) {

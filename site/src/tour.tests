@@ -2,7 +2,7 @@
 // whole page for a name that it has no memory of. Another tour takes every way by its picture.
 import test_tabs { BrowserTab, css, wait }
 
-import ./player { open_game, resume, resume_cold }
+import ./player { open_game, resume }
 import ./routes { to_the_cold_door, until_reaching }
 import ./rules/explanation
 import ./rules/journey { Journey, Move, replay }
@@ -169,7 +169,7 @@ test "nothing that the cold adds to the page has a forgotten name" {
   tab = open_game()
   moves = to_the_cold_door + [:erase(:glove)]
   for size in until_reaching(:ice, moves).size..=moves.size {
-    resume_cold(tab, moves[..size])
+    resume(tab, moves[..size], is_cold: true)
     journey = replay(moves[..size], is_cold: true)
     expect_page(tab, journey, narration.scene(journey))
   }

@@ -1,6 +1,6 @@
 import test_tabs { BrowserTab, TestColor, css, wait }
 
-import ../player { carry_the_cell_down, erase, open_game, resume, resume_cold, walk_and_keep, way }
+import ../player { carry_the_cell_down, erase, open_game, resume, walk_and_keep, way }
 import ../routes {
   to_crowded_labels, to_the_cold_door, to_the_door, until_leaving, until_reaching, with_the_wreck,
 }
@@ -116,11 +116,11 @@ fn lamps(tab: BrowserTab, place: Place) -> Text {
 test "the robot has an ice-blue lamp for each frozen slot" {
   tab = open_game()
   tab.set_reduced_motion(true)
-  resume_cold(tab, until_reaching(:ice, to_the_cold_door) + [:erase(:sunrise)])
+  resume(tab, until_reaching(:ice, to_the_cold_door) + [:erase(:sunrise)], is_cold: true)
   expect lamps(tab, :ice) == "oooooooo"
   erase(tab, "The map")
   expect lamps(tab, :ice) == "ooooooo*"
-  resume_cold(tab, to_the_cold_door + [:erase(:frost), :erase(:voice)])
+  resume(tab, to_the_cold_door + [:erase(:frost), :erase(:voice)], is_cold: true)
   expect lamps(tab, :door) == "oooo.***"
 }
 
