@@ -2,6 +2,7 @@
 import json { Json }
 import test_tabs { BrowserTab, css, wait }
 
+import ./canvas { camera_at, click_canvas }
 import ./player {
   erase, open_game, resume, walk, walk_and_keep, walk_and_pass, walk_and_trade, way,
 }
@@ -9,9 +10,9 @@ import ./routes {
   to_the_cold_door, to_the_door, until_leaving, until_reaching, with_call_and_wreck,
 }
 import ./rules/journey { Move }
-import ./scene/camera { Camera }
 import ./scene/geometry { Point }
 import ./scene/terrain
+import ./story/places { Place }
 
 with test_tabs
 
@@ -106,12 +107,8 @@ test "at the door, the explanation and the deeds wait for the erasure" {
 
 fn click_solar_farm(tab: BrowserTab) {
   wait(1s)
-  box = tab.bounding_box(css("canvas"))
-  camera = Camera(box.width, box.height, 5.0 / 9.0, 0.0)
-  spot = camera.to_screen(terrain.site(:panels) + Point(0.0, -15.0))
-  tab.point_at(css("canvas"), spot.x, spot.y)
-  tab.pointer_down()
-  tab.pointer_up()
+  camera = camera_at(tab, Place.ice.ledge)
+  click_canvas(tab, camera.to_screen(terrain.site(:panels) + Point(0.0, -15.0)))
   wait(2500ms)
 }
 

@@ -2,6 +2,7 @@
 import random
 import test_tabs { BoundingBox, BrowserTab, css, wait }
 
+import ./canvas { camera_at }
 import ./player { open_game, resume, walk, walk_and_keep, way }
 import ./routes {
   to_the_cold_door, to_the_door, until_leaving, until_reaching, with_call_and_tracks,
@@ -12,7 +13,6 @@ import ./rules/forecast
 import ./rules/journey { Journey, replay }
 import ./rules/labels
 import ./rules/playthroughs { Position, positions }
-import ./scene/camera { Camera }
 import ./scene/geometry { Point }
 import ./scene/terrain
 import ./story/memories { Memory }
@@ -70,8 +70,7 @@ fn Phone.expect_memories_in_view(self, count: Int) {
 }
 
 fn Phone.expect_robot_in_view(self, place: Place) {
-  box = @tab.bounding_box(css("canvas"))
-  camera = Camera(box.width, box.height, F64(place.ledge) / 9.0, 0.0)
+  camera = camera_at(@tab, place.ledge)
   foot = camera.to_screen(terrain.trail(place, place, 1.0))
   (from, to) = (foot + Point(-24.0, -67.0) * camera.scale, foot + Point(19.0, 0.0) * camera.scale)
   expect to.y - from.y >= 24.0

@@ -2,6 +2,7 @@
 // whole page for a name that it has no memory of. Another tour takes every way by its picture.
 import test_tabs { BrowserTab, css, wait }
 
+import ./canvas { camera_at, click_canvas }
 import ./player { open_game, resume }
 import ./routes { to_the_cold_door, until_reaching }
 import ./rules/explanation
@@ -12,7 +13,6 @@ import ./rules/voice { say }
 import ./scene/camera { Camera }
 import ./scene/geometry { Point }
 import ./scene/landmarks
-import ./scene/outlines { distance }
 import ./scene/targets { is_in_area, paint_of }
 import ./scene/terrain
 import ./story/endings { Ending, epilogue }
@@ -201,9 +201,7 @@ fn spots_on(camera: Camera, place: Place, label: Text?) -> List<Point> {
 
   // A click comes in whole pixels, so one that's aimed at the very edge may land outside it.
   inward = Point(0.0, -20.0) - extremity(place)
-  tip = camera.to_screen(site)
-    + extremity(place) * scale
-    + inward * (1.0 / inward.x.hypot(inward.y))
+  tip = camera.to_screen(site) + extremity(place) * scale + inward * (1.0 / inward.length())
   text = label else return [tip]
   middle = camera.to_screen(site + if place == :door { Point(80.0, 14.0) } else { Point(6.0, 8.0) })
   reach = 2.5 * F64(text.size)
@@ -217,21 +215,16 @@ test "on a phone, each landmark and its label lead to their own place" {
   tab.resize(390, 800)
   tab.set_reduced_motion(true)
   if is_overview { tab.press("m") }
-  box = tab.bounding_box(css("canvas"))
   var strays = List<Text>()
   for place in Place.all[1..] {
     moves = descend(place.ledge - 1, way_in(place) + [:map])
     journey = replay(moves)
-    depth = F64(place.ledge - 1) / 9.0
-    camera =
-      Camera(box.width.round(), box.height.round(), depth, if is_overview { 1.0 } else { 0.0 })
+    camera = camera_at(tab, place.ledge - 1, is_overview: is_overview)
     label = if is_overview { none } else { labels.label(journey, :place(place)) }
     for spot in spots_on(camera, place, label) {
       resume(tab, moves)
       wait(500ms)
-      tab.point_at(css("canvas"), spot.x.round(), spot.y.round())
-      tab.pointer_down()
-      tab.pointer_up()
+      click_canvas(tab, Point(spot.x.round(), spot.y.round()))
       if tab.texts(css("h2")) != [labels.title(journey, place)] { strays.push(place.name) }
     }
   }
@@ -245,7 +238,8 @@ fn contested_pixels(camera: Camera, place: Place) -> List<Point> {
   Place.all.filter(rival => rival.ledge == place.ledge and rival != place).flat_map(rival => {
     theirs = paint_of(rival, camera)
     pixels.filter(
-      pixel => is_in_area(camera, rival, pixel) and theirs.all(spot => distance(spot, pixel) > 1.5)
+      pixel => is_in_area(camera, rival, pixel)
+        and theirs.all(spot => (pixel - spot).length() > 1.5)
     )
   })
 }
@@ -255,18 +249,15 @@ test "where the overview crowds landmarks together, a click on one's paint choos
   tab = open_game()
   tab.set_reduced_motion(true)
   tab.press("m")
-  box = tab.bounding_box(css("canvas"))
   var strays = Set<Place>(), clicks = 0
   for place in Place.all[1..] {
     moves = descend(place.ledge - 1, way_in(place) + [:map])
-    camera = Camera(box.width.round(), box.height.round(), F64(place.ledge - 1) / 9.0, 1.0)
+    camera = camera_at(tab, place.ledge - 1, is_overview: true)
     pixels = contested_pixels(camera, place)
     for group in pixels.chunks(pixels.size / 5 + 1) {
       resume(tab, moves)
       wait(500ms)
-      tab.point_at(css("canvas"), group[0].x, group[0].y)
-      tab.pointer_down()
-      tab.pointer_up()
+      click_canvas(tab, group[0])
       clicks += 1
       if tab.texts(css("h2")) != [labels.title(replay(moves), place)] { strays.add(place) }
     }

@@ -25,13 +25,11 @@ pub fn painted_points(parts: [Part]) -> List<Point> {
   points
 }
 
-pub fn distance(from: Point, to: Point) -> F64 { (to.x - from.x).hypot(to.y - from.y) }
-
 fn along(corners: [Point], spacing: F64 = 1.0) -> List<Point> {
   var points: List<Point> = [corners[0]]
   for index, to in corners[1..] {
     from = corners[index]
-    steps = (distance(from, to) / spacing).ceil().to_int() else panic("a line has a length")
+    steps = ((to - from).length() / spacing).ceil().to_int() else panic("a line has a length")
     for step in 1..=steps { points.push(from + (to - from) * (F64(step) / F64(steps))) }
   }
 
@@ -119,7 +117,7 @@ fn curve(from: Point, pull: Point, to: Point) -> List<Point> {
 // This is worked out on a circle of radius 1, and stretched to the ellipse.
 fn arc(from: Point, to: Point, radii: Point, is_large: Bool, is_clockwise: Bool) -> List<Point> {
   half_chord = Point((to.x - from.x) / radii.x, (to.y - from.y) / radii.y) * 0.5
-  length = half_chord.x.hypot(half_chord.y)
+  length = half_chord.length()
   if length > 1.0 { panic("an arc's radii are too short to join its ends") }
   rise = (1.0 - length * length).sqrt() / length * if is_large == is_clockwise { -1.0 } else { 1.0 }
   center = half_chord + Point(-half_chord.y, half_chord.x) * rise

@@ -1,11 +1,11 @@
 import test_tabs { BrowserTab, TestColor, css, wait }
 
+import ../canvas { camera_at, click_canvas }
 import ../player { carry_the_cell_down, erase, open_game, resume, walk_and_keep, way }
 import ../routes {
   to_crowded_labels, to_the_cold_door, to_the_door, until_leaving, until_reaching, with_the_wreck,
 }
 import ../scene/base
-import ../scene/camera { Camera }
 import ../scene/geometry { Point }
 import ../scene/terrain
 import ../story/places { Place }
@@ -13,15 +13,15 @@ import ../story/places { Place }
 with test_tabs
 
 // Finds a point on the canvas, given in the world's units from the far crest of the robot's ledge.
-fn on_canvas(tab: BrowserTab, x: F64, y: F64) -> (F64, F64) {
+fn on_canvas(tab: BrowserTab, x: F64, y: F64) -> Point {
   box = tab.bounding_box(css("canvas"))
   scale = min(box.width / 760.0, box.height / 530.0)
-  (box.width / 2.0 + (x - 220.0) * scale, box.height + (y - 335.0) * scale)
+  Point(box.width / 2.0 + (x - 220.0) * scale, box.height + (y - 335.0) * scale)
 }
 
 fn color(tab: BrowserTab, x: F64, y: F64) -> TestColor {
   spot = on_canvas(tab, x, y)
-  tab.color_at(css("canvas"), spot.0, spot.1)
+  tab.color_at(css("canvas"), spot.x, spot.y)
 }
 
 fn has_lettering(tab: BrowserTab, x: F64, y: F64) -> Bool {
@@ -50,8 +50,7 @@ test "pointing at the fall turns “Where I fell” red, though the map would st
 
 // The width in pixels of the lettering in the friend's label, seen from the second ledge.
 fn friend_label_width(tab: BrowserTab) -> Int {
-  box = tab.bounding_box(css("canvas"))
-  camera = Camera(box.width, box.height, 2.0 / 9.0, 0.0)
+  camera = camera_at(tab, 2)
   aerial = base.top(camera)
   y = aerial.y - 36.0 * camera.far_scale()
   inked = List
@@ -100,8 +99,7 @@ test "the robot's sixth lamp goes out when it's down to five memories" {
 // The lamps on the robot's chest: "o" is lit, "*" is ice-blue and "." is dark.
 fn lamps(tab: BrowserTab, place: Place) -> Text {
   wait(1s)
-  box = tab.bounding_box(css("canvas"))
-  camera = Camera(box.width, box.height, F64(place.ledge) / 9.0, 0.0)
+  camera = camera_at(tab, place.ledge)
   foot = camera.to_screen(terrain.trail(place, place, 1.0))
   List
     .filled_by(8, slot => {
@@ -136,24 +134,21 @@ test "the spare cell lights the base, as far as its last window" {
   expect color(tab, x, y).r > 240
 }
 
-fn click_canvas(tab: BrowserTab, x: F64, y: F64) {
-  spot = on_canvas(tab, x, y)
-  tab.point_at(css("canvas"), spot.0, spot.1)
-  tab.pointer_down()
-  tab.pointer_up()
+fn click_and_wait(tab: BrowserTab, x: F64, y: F64) {
+  click_canvas(tab, on_canvas(tab, x, y))
   wait(3s)
 }
 
 test "a click on a landmark goes there, but not past an offer or by a closed way" {
   tab = open_game()
   wait(1s)
-  click_canvas(tab, 400.0, 60.0)
+  click_and_wait(tab, 400.0, 60.0)
   expect tab.texts(css("h2")) == ["Relay mast"]
-  click_canvas(tab, 485.0, 185.0)
+  click_and_wait(tab, 485.0, 185.0)
   tab.click("Let it pass")
-  click_canvas(tab, 365.0, 260.0)
+  click_and_wait(tab, 365.0, 260.0)
   expect tab.is_visible("230 m below the rim")
-  click_canvas(tab, 485.0, 185.0)
+  click_and_wait(tab, 485.0, 185.0)
   expect tab.texts(css("h2")) == ["Dust flats"]
 }
 
@@ -162,7 +157,7 @@ test "on a phone, the end of the uplink's label leads to the uplink" {
   tab.resize(390, 800)
   resume(tab, until_leaving(:overlook, to_the_door))
   wait(1s)
-  click_canvas(tab, 470.0, 136.0)
+  click_and_wait(tab, 470.0, 136.0)
   expect tab.texts(css("h2")) == ["Corvane uplink"]
 }
 
@@ -175,7 +170,7 @@ fn tap_landmark(tab: BrowserTab, place: Place, x: F64, y: F64) {
     site.y + y - above * terrain.ledge_drop,
   )
   wait(1s)
-  tab.finger_down(css("canvas"), spot.0, spot.1)
+  tab.finger_down(css("canvas"), spot.x, spot.y)
   tab.finger_up()
 }
 
@@ -286,7 +281,7 @@ test "the keyboard gets the same preview as the pointer, from every way and ever
 // Those of the picture's lowest 40 rows that have red lettering near a pin.
 fn red_rows(tab: BrowserTab, place: Place) -> List<Int> {
   box = tab.bounding_box(css("canvas"))
-  x = Camera(box.width, box.height, 8.0 / 9.0, 1.0).to_screen(terrain.site(place)).x
+  x = camera_at(tab, Place.lamp.ledge, is_overview: true).to_screen(terrain.site(place)).x
   bottom = box.height.to_int_clamped(0, 1000)
   List
     .filled_by(40, step => bottom - 1 - step)
