@@ -1,8 +1,7 @@
 // What a window has in view, mostly on a phone. No other layout has so little room.
-import random
-import test_tabs { BoundingBox, BrowserTab, css, wait }
+import test_tabs { css, wait }
 
-import ./canvas { camera_at }
+import ./layout/viewports { line, open_viewport, phones, sideways_phones, upright_phones, windows }
 import ./player { open_game, resume, walk, walk_and_keep, way }
 import ./routes {
   to_the_cold_door, to_the_door, until_leaving, until_reaching, with_call_and_tracks,
@@ -13,72 +12,14 @@ import ./rules/forecast
 import ./rules/journey { Journey, replay }
 import ./rules/labels
 import ./rules/playthroughs { Position, positions }
-import ./scene/geometry { Point }
-import ./scene/terrain
 import ./story/memories { Memory }
 import ./story/motives { Motive }
 import ./story/places { Place }
 
 with test_tabs
 
-const sideways = [(844, 390), (667, 375)]
-const upright = [(390, 800), (375, 667)]
-
-type Phone { tab: BrowserTab, width: F64, height: F64 }
-
-fn open_phone(size: (Int, Int)) -> Phone {
-  tab = open_game()
-  tab.resize(size.0, size.1)
-  tab.set_reduced_motion(true)
-  Phone { tab, width: F64(size.0), height: F64(size.1) }
-}
-
-// `from` and `to` are corners of a part of the element. Pointing fails if something covers it.
-fn Phone.expect_part_in_view(self, target: Str, from: Point, to: Point) {
-  box = @tab.bounding_box(target)
-  expect box.x + from.x >= 0.0 and box.x + to.x <= @width
-  expect box.y + from.y >= 0.0 and box.y + to.y <= @height
-  for corner in [from + Point(4.0, 4.0), to - Point(4.0, 4.0)] {
-    @tab.point_at(target, corner.x, corner.y)
-  }
-
-  // It didn't have to be scrolled to.
-  expect @tab.bounding_box(target) == box
-}
-
-fn Phone.expect_in_view(self, target: Str) {
-  box = @tab.bounding_box(target)
-  @expect_part_in_view(target, Point {}, Point(box.width, box.height))
-}
-
-// A line of the story is about this high on a phone.
-const line = 19.0
-
-// The first two lines of the stop's paragraph.
-fn Phone.expect_opening_in_view(self) {
-  prose = @tab.bounding_box(css(".prose"))
-  @expect_part_in_view(css(".prose"), Point {}, Point(prose.width, min(prose.height, 2.0 * line)))
-}
-
-fn Phone.expect_memories_in_view(self, count: Int) {
-  page = @tab.bounding_box(css("main"))
-  expect @tab.count(css(".slot")) == count
-  for slot in 1..=count { @expect_in_view(css(".slots li:nth-child({slot}) .slot")) }
-
-  // These stay put, so only the page would show that a cover had been scrolled off them.
-  expect @tab.bounding_box(css("main")) == page
-}
-
-fn Phone.expect_robot_in_view(self, place: Place) {
-  camera = camera_at(@tab, place.ledge)
-  foot = camera.to_screen(terrain.trail(place, place, 1.0))
-  (from, to) = (foot + Point(-24.0, -67.0) * camera.scale, foot + Point(19.0, 0.0) * camera.scale)
-  expect to.y - from.y >= 24.0
-  @expect_part_in_view(css("canvas"), from, to)
-}
-
 test "sideways, the gully shows the robot, the memories, the narration and the choice" {
-  phone = open_phone(each(sideways))
+  phone = open_viewport(each(sideways_phones))
   tab = phone.tab
   walk_and_keep(tab, 1)
   walk_and_keep(tab, 1)
@@ -113,7 +54,7 @@ const endings_at_the_door = [
 
 test "sideways, the door shows the robot and its answer, and each deed can be done" {
   set_time_limit(120s)
-  phone = open_phone(each(sideways))
+  phone = open_viewport(each(sideways_phones))
   tab = phone.tab
   for index, title in endings_at_the_door {
     resume(tab, until_leaving(:lamp, to_the_door))
@@ -136,19 +77,9 @@ fn wordiness(journey: Journey) -> Int {
   journey.ways_down().sum(place => labels.title(journey, place).size)
 }
 
-fn Phone.expect_stop_in_view(self, stop: Position) {
-  resume(@tab, stop.moves, is_cold: stop.journey.is_cold)
-  expect not @tab.overflows_horizontally(css("html, .slot"))
-  @expect_robot_in_view(stop.journey.place)
-  @expect_in_view(css(".slots"))
-  @expect_opening_in_view()
-  has_answer = stop.journey.place == :door and not stop.journey.is_freezing()
-  @expect_in_view(css(if has_answer { ".answer" } else { ".decision" }))
-}
-
 test "sideways, every stop is in view, with its wordiest offer and its wordiest ways" {
   set_time_limit(300s)
-  phone = open_phone(each(sideways))
+  phone = open_viewport(each(sideways_phones))
   drawn = drawn_positions(200)
   for place in Place.all.filter(place => place != :door) {
     for has_offer in [true, false] {
@@ -166,18 +97,12 @@ test "sideways, every stop is in view, with its wordiest offer and its wordiest 
 
 test "sideways, every answer is in view at the door" {
   set_time_limit(120s)
-  phone = open_phone(each(sideways))
+  phone = open_viewport(each(sideways_phones))
   arrivals = drawn_positions(1500).filter(at => at.moves.last() == some(:go(:door)))
   for motive in Motive.all {
     stop = arrivals.first_where(at => explanation.motive_of(at.journey.mind) == motive)
     phone.expect_stop_in_view(stop else panic("some descent has this motive"))
   }
-}
-
-// Scrolls it toward the top of the window.
-fn Phone.expect_in_reach(self, target: Str) {
-  @tab.scroll_by(css(".slots"), 0.0, @tab.bounding_box(target).y - 10.0)
-  @expect_in_view(target)
 }
 
 // Roughly how much room the warning needs.
@@ -195,7 +120,7 @@ fn warning_length(journey: Journey, memory: Memory) -> Int {
 
 test "sideways, scrolling reaches everything else, and all of a long warning on each ledge" {
   set_time_limit(300s)
-  phone = open_phone(each(sideways))
+  phone = open_viewport(each(sideways_phones))
   drawn = drawn_positions(40).filter(at => at.moves.last() is some(:go(_)))
   for ledge in 1..=9 {
     (stop, memory) = drawn
@@ -203,7 +128,7 @@ test "sideways, scrolling reaches everything else, and all of a long warning on 
         .flat_map(at => at.journey.mind.memories.map(held => (at, held)))
         .max_by(((at, held)) => warning_length(at.journey, held))
       else panic("every descent stops on every ledge")
-    resume(phone.tab, stop.moves)
+    phone.show(stop)
     for part in ["header", ".scene > :last-child", ".decision", ".account > :last-child", ".web"] {
       phone.expect_in_reach(css(part))
     }
@@ -219,7 +144,7 @@ test "sideways, scrolling reaches everything else, and all of a long warning on 
 
 test "sideways, a warning is shown whole when the decision had been half scrolled away" {
   set_time_limit(120s)
-  phone = open_phone(each(sideways))
+  phone = open_viewport(each(sideways_phones))
   tab = phone.tab
   resume(tab, each(until_leaving(:overlook, to_the_door), to_the_door))
   for top in [-120.0, -70.0, 280.0] {
@@ -231,7 +156,7 @@ test "sideways, a warning is shown whole when the decision had been half scrolle
 }
 
 test "on any phone, the switch is in view at the rim" {
-  phone = open_phone(each(sideways[..] + upright[..]))
+  phone = open_viewport(each(phones))
   for part in [".cold-switch label", ".cold-switch .hint", ".decision"] {
     phone.expect_in_view(css(part))
   }
@@ -240,16 +165,9 @@ test "on any phone, the switch is in view at the rim" {
   expect phone.tab.is_checked("Cold descent")
 }
 
-fn Phone.expect_freezing_in_view(self) {
-  page = @tab.bounding_box(css("main"))
-  @expect_in_view(css(".ask.cold"))
-  expect @tab.bounding_box(css("main")) == page
-  @expect_memories_in_view(8)
-}
-
 test "on any phone, a freezing slot's message is in view with all eight memories" {
   set_time_limit(120s)
-  phone = open_phone(each(sideways[..] + upright[..]))
+  phone = open_viewport(each(phones))
   tab = phone.tab
   resume(tab, until_leaving(:signpost, with_call_and_wreck), is_cold: true)
   walk(tab, 1)
@@ -280,22 +198,22 @@ fn freezing_stops() -> List<Position> {
 
 test "sideways, every freezing stop is in view" {
   set_time_limit(300s)
-  phone = open_phone(each(sideways))
+  phone = open_viewport(each(sideways_phones))
   for stop in freezing_stops() { phone.expect_stop_in_view(stop) }
 }
 
 test "upright, every freezing stop has its decision and its slots in view" {
   set_time_limit(300s)
-  phone = open_phone(each(upright))
+  phone = open_viewport(each(upright_phones))
   for stop in freezing_stops() {
-    resume(phone.tab, stop.moves, is_cold: true)
+    phone.show(stop)
     for part in [".decision", ".slots"] { phone.expect_in_view(css(part)) }
   }
 }
 
 test "sideways, every answer is in view at the door once its slot has frozen" {
   set_time_limit(300s)
-  phone = open_phone(each(sideways))
+  phone = open_viewport(each(sideways_phones))
 
   // The first two motives need every slot that's left, so random play doesn't find them.
   planned = [Memory.reflection, :cell].map(memory => {
@@ -318,15 +236,9 @@ test "sideways, every answer is in view at the door once its slot has frozen" {
   phone.expect_in_view(css(".answer"))
 }
 
-// Scrolls the recollection's heading to the top of the window, where both have to be uncovered.
-fn Phone.expect_offer_in_reach(self) {
-  @expect_in_reach(css(".scene h3"))
-  @expect_in_view(css(".unkept"))
-}
-
 test "on any phone, an offer can be read while a slot is freezing, and hides no choice or memory" {
   set_time_limit(120s)
-  phone = open_phone(each(sideways[..] + upright[..]))
+  phone = open_viewport(each(phones))
   resume(phone.tab, until_leaving(:signpost, with_call_and_tracks), is_cold: true)
   walk(phone.tab, 1)
   expect phone.tab.count(css(".slot")) == 8
@@ -345,11 +257,11 @@ fn offers_by_place() -> List<List<Position>> {
 
 test "on any phone, every offer can be read, and leaves the decision and the slots in view" {
   set_time_limit(300s)
-  phone = open_phone(each(sideways[..] + upright[..]))
+  phone = open_viewport(each(phones))
   wordiest = offers_by_place()
     .map(offers => offers.max_by(at => wordiness(at.journey)) else panic("a descent stops here"))
   for stop in wordiest + freezing_stops().filter(at => at.journey.offer is not none) {
-    resume(phone.tab, stop.moves, is_cold: stop.journey.is_cold)
+    phone.show(stop)
     page = phone.tab.bounding_box(css("main"))
     for part in [".decision", ".slots"] { phone.expect_in_view(css(part)) }
     expect page.y == 0.0 and phone.tab.bounding_box(css("main")) == page
@@ -359,13 +271,13 @@ test "on any phone, every offer can be read, and leaves the decision and the slo
 
 test "on any phone, every offer can be read while a memory with a long warning is open" {
   set_time_limit(300s)
-  phone = open_phone(each(sideways[..] + upright[..]))
+  phone = open_viewport(each(phones))
   for offers in offers_by_place() {
     (stop, memory) = offers
         .flat_map(at => at.journey.mind.memories.map(held => (at, held)))
         .max_by(((at, held)) => warning_length(at.journey, held))
       else panic("a descent stops here")
-    resume(phone.tab, stop.moves, is_cold: stop.journey.is_cold)
+    phone.show(stop)
     phone.tab.tap(css(".slot", text: memory.title))
     for part in [".consequences", ".erase"] { phone.expect_in_view(css(part)) }
     phone.expect_offer_in_reach()
@@ -374,7 +286,7 @@ test "on any phone, every offer can be read while a memory with a long warning i
 
 test "sideways, the decision stays in view as one memory after another is compared with an offer" {
   set_time_limit(120s)
-  phone = open_phone(each(sideways))
+  phone = open_viewport(each(sideways_phones))
   tab = phone.tab
   resume(tab, until_reaching(:overlook, with_call_and_tracks))
   for key in ["6", "1", "4", "escape", "1"] {
@@ -388,13 +300,13 @@ test "sideways, the decision stays in view as one memory after another is compar
 }
 
 test "at 844 by 390, the mark for an unread name doesn't push a conclusion out of view" {
-  phone = open_phone((844, 390))
+  phone = open_viewport((844, 390))
   resume(phone.tab, [:go(:cairn)])
   expect phone.tab.bounding_box(css(".unkept")).height == line
 }
 
 test "on a laptop, an offer and the open memory are both in view" {
-  laptop = open_phone((1280, 800))
+  laptop = open_viewport((1280, 800))
   resume(laptop.tab, until_reaching(:overlook, with_call_and_tracks))
   laptop.tab.click("The fall")
   for part in [".scene h3", ".unkept", ".decision .recollection"] {
@@ -404,7 +316,7 @@ test "on a laptop, an offer and the open memory are both in view" {
 
 test "a gap in the account passes behind the slots" {
   (size, title) = each(((667, 375), "My face"), ((375, 667), "My name"))
-  tab = open_phone(size).tab
+  tab = open_viewport(size).tab
   resume(tab, until_reaching(:crates, to_the_cold_door), is_cold: true)
   wait(4s)
   (gap, slot) = (css(".account .gap:first-of-type"), css(".slot", text: title))
@@ -418,7 +330,7 @@ test "a gap in the account passes behind the slots" {
 }
 
 test "on any phone, the help opens at its top, and explains the cold" {
-  phone = open_phone(each(sideways[..] + upright[..]))
+  phone = open_viewport(each(phones))
   tab = phone.tab
   tab.tap("How to play")
   phone.expect_in_view(css("dialog h2"))
@@ -429,7 +341,7 @@ test "on any phone, the help opens at its top, and explains the cold" {
 
 test "on a short phone, the game opens with its story, and scrolling reaches the choices" {
   set_time_limit(120s)
-  phone = open_phone(each((640, 280), (667, 331), (568, 320)))
+  phone = open_viewport(each((640, 280), (667, 331), (568, 320)))
   tab = phone.tab
   for index, title in ["Relay mast", "Survey cairn"] {
     resume(tab, [])
@@ -446,7 +358,7 @@ test "on a short phone, the game opens with its story, and scrolling reaches the
 
 test "on the shortest phone, an offer can be read and answered while a slot is freezing" {
   set_time_limit(120s)
-  phone = open_phone((568, 260))
+  phone = open_viewport((568, 260))
   tab = phone.tab
   resume(tab, until_leaving(:signpost, with_call_and_tracks), is_cold: true)
   walk(tab, 1)
@@ -464,30 +376,6 @@ test "on the shortest phone, an offer can be read and answered while a slot is f
   phone.expect_opening_in_view()
 }
 
-// The smallest windows that README.md allows, the tightest corners of each layout, and some others
-// that are drawn at random, mostly small.
-fn windows(is_sideways: Bool) -> List<(Int, Int)> {
-  var rng = random.new(1)
-  drawn = List.filled_by(5, step => if is_sideways {
-    height = 260 + rng.below(60 << step)
-    (max(568, height + 1) + rng.below(80 << step), height)
-  } else {
-    width = 320 + rng.below(50 << step)
-    (width, max(454, width) + rng.below(50 << step))
-  })
-
-  if is_sideways {
-    drawn + [(568, 260), (568, 375), (1400, 260), (568, 560), (961, 481), (674, 673), (960, 900)]
-  } else {
-    drawn + [(320, 454), (454, 454), (360, 640), (640, 640), (673, 673), (960, 960)]
-  }
-}
-
-fn Phone.resize(edit self, size: (Int, Int)) {
-  @tab.resize(size.0, size.1)
-  (@width, @height) = (F64(size.0), F64(size.1))
-}
-
 // The rim and a freezing slot's offer have the tallest decisions. The third stop is drawn.
 fn stops_to_try(size: (Int, Int)) -> List<Position> {
   descent = positions(size.0 + size.1, is_cold: size.0 % 2 == 0)
@@ -496,50 +384,34 @@ fn stops_to_try(size: (Int, Int)) -> List<Position> {
     + [descent[size.1 % descent.size]]
 }
 
-// Scrolls the element's last line toward the top of the window, where it has to be uncovered.
-// Pointing at it would scroll the whole element into view, so this goes by the boxes.
-fn Phone.expect_end_in_reach(self, target: Str) {
-  is_scrolling_page = @tab.bounding_box(css("main")).height > @height
-  wheel = css(if is_scrolling_page { "main" } else { ".narration" })
-  @tab.scroll_by(wheel, 0.0, @last_line(target).y - 10.0)
-  end = @last_line(target)
-  expect 0.0 <= end.y <= @height - line
-  expect not @tab.bounding_boxes(css(".decision, .slots")).any(cover => cover.overlaps(end))
-}
-
-fn Phone.last_line(self, target: Str) -> BoundingBox {
-  box = @tab.bounding_box(target)
-  BoundingBox { ..box, y: box.y + box.height - line, height: line }
-}
-
 test "in any sideways window, a stop begins with the memories and the start of its paragraph" {
   set_time_limit(300s)
-  var phone = open_phone((568, 260))
+  var viewport = open_viewport((568, 260))
   for size in windows(true) {
-    phone.resize(size)
+    viewport.resize(size)
     for stop in stops_to_try(size) {
-      resume(phone.tab, stop.moves, is_cold: stop.journey.is_cold)
-      phone.expect_opening_in_view()
-      phone.expect_in_view(css(".slots"))
+      viewport.show(stop)
+      viewport.expect_opening_in_view()
+      viewport.expect_in_view(css(".slots"))
     }
   }
 }
 
 test "in any window, scrolling reaches the end of the story and the last choice" {
   set_time_limit(400s)
-  var phone = open_phone((568, 260))
+  var viewport = open_viewport((568, 260))
   for size in windows(each(true, false)) {
-    phone.resize(size)
+    viewport.resize(size)
     for index, stop in stops_to_try(size) {
-      resume(phone.tab, stop.moves, is_cold: stop.journey.is_cold)
+      viewport.show(stop)
 
       // An open memory makes the decision taller still.
-      if index == 2 { phone.tab.press("1") }
-      for part in [".prose", ".scene > :last-child"] { phone.expect_end_in_reach(css(part)) }
+      if index == 2 { viewport.tab.press("1") }
+      for part in [".prose", ".scene > :last-child"] { viewport.expect_end_in_reach(css(part)) }
 
       // Pointing scrolls to a thing, and fails if it's covered there.
       for part in [".decision > :first-child", ".decision > :last-child"] {
-        phone.tab.hover(css(part))
+        viewport.tab.hover(css(part))
       }
     }
   }
@@ -547,7 +419,7 @@ test "in any window, scrolling reaches the end of the story and the last choice"
 
 test "upright, the robot's answer is in view at the door, and each deed can be done" {
   set_time_limit(180s)
-  phone = open_phone(each((375, 667), (390, 664), (360, 640)))
+  phone = open_viewport(each((375, 667), (390, 664), (360, 640)))
   tab = phone.tab
   for index, title in endings_at_the_door {
     resume(tab, until_leaving(:lamp, to_the_door))
@@ -577,25 +449,25 @@ fn hardest_arrivals() -> List<Position> {
 
 test "in any window, the deeds come after the robot's answer, which a phone has in view" {
   set_time_limit(400s)
-  var phone = open_phone((568, 260))
+  var viewport = open_viewport((568, 260))
   arrivals = hardest_arrivals()
   for size in windows(each(true, false)) {
-    phone.resize(size)
+    viewport.resize(size)
     for stop in arrivals {
       // It has to come from somewhere else to count as an arrival.
-      resume(phone.tab, [])
-      resume(phone.tab, stop.moves, is_cold: stop.journey.is_cold)
-      answer = phone.tab.bounding_box(css(".answer"))
-      expect answer.y + answer.height <= phone.tab.bounding_box(css(".decision")).y
-      if size.0 >= 360 and size.1 >= 640 { phone.expect_in_view(css(".answer")) }
-      phone.tab.hover("Wait by the door")
+      resume(viewport.tab, [])
+      viewport.show(stop)
+      answer = viewport.tab.bounding_box(css(".answer"))
+      expect answer.y + answer.height <= viewport.tab.bounding_box(css(".decision")).y
+      if size.0 >= 360 and size.1 >= 640 { viewport.expect_in_view(css(".answer")) }
+      viewport.tab.hover("Wait by the door")
     }
   }
 }
 
 test "on the shortest upright phone, the memories are in view while a slot is freezing" {
   set_time_limit(120s)
-  phone = open_phone(each((320, 480), (320, 454)))
+  phone = open_viewport(each((320, 480), (320, 454)))
   resume(phone.tab, until_leaving(:signpost, with_call_and_tracks), is_cold: true)
   walk(phone.tab, 1)
   phone.expect_memories_in_view(8)
@@ -606,11 +478,11 @@ test "on the shortest upright phone, the memories are in view while a slot is fr
 
 test "on a small tablet, the memories are in view while an offer waits, and one can be traded" {
   set_time_limit(120s)
-  phone = open_phone(each((673, 841), (768, 880), (960, 540), (1280, 520)))
-  tab = phone.tab
+  tablet = open_viewport(each((673, 841), (768, 880), (960, 540), (1280, 520)))
+  tab = tablet.tab
   resume(tab, until_leaving(:tracks, with_call_and_tracks))
   walk(tab, 1)
-  phone.expect_memories_in_view(8)
+  tablet.expect_memories_in_view(8)
   tab.tap("The fall")
   tab.tap("Erase it for “One window”")
   expect tab.texts(css(".slot")).last() == "One window"
@@ -618,15 +490,15 @@ test "on a small tablet, the memories are in view while an offer waits, and one 
 
 test "in any window, the memories are in view while an offer waits or a slot is freezing" {
   set_time_limit(400s)
-  var phone = open_phone((568, 260))
+  var viewport = open_viewport((568, 260))
   freezing = freezing_stops()
   offers = offers_by_place().flat_map(offers => offers[..2].map(at => at))
   for index, size in windows(each(true, false)) {
-    phone.resize(size)
+    viewport.resize(size)
     for stop in [freezing[index % freezing.size], offers[(size.0 + size.1) % offers.size]] {
-      resume(phone.tab, stop.moves, is_cold: stop.journey.is_cold)
-      expect phone.tab.bounding_box(css("main")).y == 0.0
-      phone.expect_memories_in_view(stop.journey.mind.memories.size)
+      viewport.show(stop)
+      expect viewport.tab.bounding_box(css("main")).y == 0.0
+      viewport.expect_memories_in_view(stop.journey.mind.memories.size)
     }
   }
 }
