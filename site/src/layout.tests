@@ -1,20 +1,17 @@
 // What a window has in view, mostly on a phone. No other layout has so little room.
 import test_tabs { css, wait }
 
+import ./layout/stops {
+  drawn_positions, hardest_arrivals, longest_warning, offers_by_place, one_for_each_answer,
+  position_after, stops_to_try, wordiest_above_the_door, wordiest_while_freezing,
+}
 import ./layout/viewports { line, open_viewport, phones, sideways_phones, upright_phones, windows }
 import ./player { open_game, resume, walk, walk_and_keep, way }
 import ./routes {
   to_the_cold_door, to_the_door, until_leaving, until_reaching, with_call_and_tracks,
   with_call_and_wreck,
 }
-import ./rules/explanation
-import ./rules/forecast
-import ./rules/journey { Journey, replay }
-import ./rules/labels
-import ./rules/playthroughs { Position, positions }
 import ./story/memories { Memory }
-import ./story/motives { Motive }
-import ./story/places { Place }
 
 with test_tabs
 
@@ -67,31 +64,14 @@ test "sideways, the door shows the robot and its answer, and each deed can be do
   }
 }
 
-fn drawn_positions(descents: Size, is_cold: Bool = false) -> List<Position> {
-  List.filled_by(descents, seed => seed).flat_map(seed => positions(seed, is_cold: is_cold))
-}
-
-// Roughly how much room the decision needs.
-fn wordiness(journey: Journey) -> Int {
-  if journey.offer is not none { return forecast.prospects(journey).size }
-  journey.ways_down().sum(place => labels.title(journey, place).size)
-}
-
 test "sideways, every stop is in view, with its wordiest offer and its wordiest ways" {
   set_time_limit(300s)
   phone = open_viewport(each(sideways_phones))
-  drawn = drawn_positions(200)
-  for place in Place.all.filter(place => place != :door) {
-    for has_offer in [true, false] {
-      if has_offer and place == :rim { continue }
-      stop = drawn
-        .filter(at => at.journey.place == place and (at.journey.offer is not none) == has_offer)
-        .max_by(at => wordiness(at.journey))
-      phone.expect_stop_in_view(stop else panic("some descent stops here"))
-    }
+  for stop in wordiest_above_the_door() {
+    phone.expect_stop_in_view(stop)
 
-    // The next stop has to be in view however this one was left.
-    phone.tab.scroll_by(css(".scene"), 0.0, 2000.0)
+    // The next place has to be in view however this one was left.
+    if stop.journey.offer is none { phone.tab.scroll_by(css(".scene"), 0.0, 2000.0) }
   }
 }
 
@@ -99,23 +79,7 @@ test "sideways, every answer is in view at the door" {
   set_time_limit(120s)
   phone = open_viewport(each(sideways_phones))
   arrivals = drawn_positions(1500).filter(at => at.moves.last() == some(:go(:door)))
-  for motive in Motive.all {
-    stop = arrivals.first_where(at => explanation.motive_of(at.journey.mind) == motive)
-    phone.expect_stop_in_view(stop else panic("some descent has this motive"))
-  }
-}
-
-// Roughly how much room the warning needs.
-fn warning_length(journey: Journey, memory: Memory) -> Int {
-  ahead = forecast.of(journey, :erase(memory))
-  lists = [
-    ahead.lost.size,
-    ahead.gained.size,
-    ahead.lost_names.size,
-    ahead.closed_ways.size,
-    ahead.closed_endings.size,
-  ]
-  lists.sum() + 2 * lists.count(size => size > 0)
+  for stop in one_for_each_answer(arrivals) { phone.expect_stop_in_view(stop) }
 }
 
 test "sideways, scrolling reaches everything else, and all of a long warning on each ledge" {
@@ -123,11 +87,7 @@ test "sideways, scrolling reaches everything else, and all of a long warning on 
   phone = open_viewport(each(sideways_phones))
   drawn = drawn_positions(40).filter(at => at.moves.last() is some(:go(_)))
   for ledge in 1..=9 {
-    (stop, memory) = drawn
-        .filter(at => at.journey.place.ledge == ledge)
-        .flat_map(at => at.journey.mind.memories.map(held => (at, held)))
-        .max_by(((at, held)) => warning_length(at.journey, held))
-      else panic("every descent stops on every ledge")
+    (stop, memory) = longest_warning(drawn.filter(at => at.journey.place.ledge == ledge))
     phone.show(stop)
     for part in ["header", ".scene > :last-child", ".decision", ".account > :last-child", ".web"] {
       phone.expect_in_reach(css(part))
@@ -180,32 +140,16 @@ test "on any phone, a freezing slot's message is in view with all eight memories
   phone.expect_freezing_in_view()
 }
 
-// The wordiest offer and the wordiest ways at each stop where a slot can be freezing.
-fn freezing_stops() -> List<Position> {
-  drawn = drawn_positions(200, is_cold: true).filter(at => at.journey.is_freezing())
-  stops = Place.all.flat_map(
-    place => [true, false].filter_map(
-      has_offer => drawn
-        .filter(at => at.journey.place == place and (at.journey.offer is not none) == has_offer)
-        .max_by(at => wordiness(at.journey))
-    )
-  )
-
-  // Five of the places have an offer, and the door has none.
-  expect stops.size == 11
-  stops
-}
-
 test "sideways, every freezing stop is in view" {
   set_time_limit(300s)
   phone = open_viewport(each(sideways_phones))
-  for stop in freezing_stops() { phone.expect_stop_in_view(stop) }
+  for stop in wordiest_while_freezing() { phone.expect_stop_in_view(stop) }
 }
 
 test "upright, every freezing stop has its decision and its slots in view" {
   set_time_limit(300s)
   phone = open_viewport(each(upright_phones))
-  for stop in freezing_stops() {
+  for stop in wordiest_while_freezing() {
     phone.show(stop)
     for part in [".decision", ".slots"] { phone.expect_in_view(css(part)) }
   }
@@ -216,17 +160,13 @@ test "sideways, every answer is in view at the door once its slot has frozen" {
   phone = open_viewport(each(sideways_phones))
 
   // The first two motives need every slot that's left, so random play doesn't find them.
-  planned = [Memory.reflection, :cell].map(memory => {
-    moves = to_the_cold_door + [:erase(memory)]
-    Position { journey: replay(moves, is_cold: true), moves }
-  })
+  planned = [Memory.reflection, :cell].map(
+    memory => position_after(to_the_cold_door + [:erase(memory)], is_cold: true)
+  )
 
   paid = planned + drawn_positions(500, is_cold: true)
     .filter(at => at.journey.frozen() == 3 and at.journey.ending is none)
-  for motive in Motive.all {
-    stop = paid.first_where(at => explanation.motive_of(at.journey.mind) == motive)
-    phone.expect_stop_in_view(stop else panic("some descent has this motive"))
-  }
+  for stop in one_for_each_answer(paid) { phone.expect_stop_in_view(stop) }
 
   // The erasure brings the answer into view, wherever the page had been scrolled to.
   resume(phone.tab, to_the_cold_door, is_cold: true)
@@ -247,20 +187,11 @@ test "on any phone, an offer can be read while a slot is freezing, and hides no 
   phone.expect_offer_in_reach()
 }
 
-// Each place's offers, as they came up in play.
-fn offers_by_place() -> List<List<Position>> {
-  drawn = drawn_positions(200).filter(at => at.journey.offer is not none)
-  Place.all
-    .filter(place => place.memory is not none)
-    .map(place => drawn.filter(at => at.journey.place == place))
-}
-
 test "on any phone, every offer can be read, and leaves the decision and the slots in view" {
   set_time_limit(300s)
   phone = open_viewport(each(phones))
-  wordiest = offers_by_place()
-    .map(offers => offers.max_by(at => wordiness(at.journey)) else panic("a descent stops here"))
-  for stop in wordiest + freezing_stops().filter(at => at.journey.offer is not none) {
+  stops = wordiest_above_the_door() + wordiest_while_freezing()
+  for stop in stops.filter(at => at.journey.offer is not none) {
     phone.show(stop)
     page = phone.tab.bounding_box(css("main"))
     for part in [".decision", ".slots"] { phone.expect_in_view(css(part)) }
@@ -273,10 +204,7 @@ test "on any phone, every offer can be read while a memory with a long warning i
   set_time_limit(300s)
   phone = open_viewport(each(phones))
   for offers in offers_by_place() {
-    (stop, memory) = offers
-        .flat_map(at => at.journey.mind.memories.map(held => (at, held)))
-        .max_by(((at, held)) => warning_length(at.journey, held))
-      else panic("a descent stops here")
+    (stop, memory) = longest_warning(offers)
     phone.show(stop)
     phone.tab.tap(css(".slot", text: memory.title))
     for part in [".consequences", ".erase"] { phone.expect_in_view(css(part)) }
@@ -376,14 +304,6 @@ test "on the shortest phone, an offer can be read and answered while a slot is f
   phone.expect_opening_in_view()
 }
 
-// The rim and a freezing slot's offer have the tallest decisions. The third stop is drawn.
-fn stops_to_try(size: (Int, Int)) -> List<Position> {
-  descent = positions(size.0 + size.1, is_cold: size.0 % 2 == 0)
-  tallest = [[], until_reaching(:pipeline, with_call_and_tracks)]
-  tallest.map(moves => Position { journey: replay(moves, is_cold: true), moves })
-    + [descent[size.1 % descent.size]]
-}
-
 test "in any sideways window, a stop begins with the memories and the start of its paragraph" {
   set_time_limit(300s)
   var viewport = open_viewport((568, 260))
@@ -431,22 +351,6 @@ test "upright, the robot's answer is in view at the door, and each deed can be d
   }
 }
 
-// The arrivals that put the answer's end furthest down, warm and cold, and the one with most deeds.
-fn hardest_arrivals() -> List<Position> {
-  arrivals = (drawn_positions(300) + drawn_positions(300, is_cold: true)).filter(
-    at => at.journey.allows(:finish(:stillness))
-  )
-
-  longest = [false, true].filter_map(
-    is_cold => arrivals.filter(at => at.journey.is_cold == is_cold).max_by(at => {
-      said = explanation.explain(at.journey)
-      said.greeting.size + said.answer.size
-    })
-  )
-
-  longest + [Position { journey: replay(to_the_door), moves: to_the_door }]
-}
-
 test "in any window, the deeds come after the robot's answer, which a phone has in view" {
   set_time_limit(400s)
   var viewport = open_viewport((568, 260))
@@ -491,7 +395,7 @@ test "on a small tablet, the memories are in view while an offer waits, and one 
 test "in any window, the memories are in view while an offer waits or a slot is freezing" {
   set_time_limit(400s)
   var viewport = open_viewport((568, 260))
-  freezing = freezing_stops()
+  freezing = wordiest_while_freezing()
   offers = offers_by_place().flat_map(offers => offers[..2].map(at => at))
   for index, size in windows(each(true, false)) {
     viewport.resize(size)
