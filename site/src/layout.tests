@@ -49,9 +49,9 @@ const endings_at_the_door = [
   "A Good Place to Stop",
 ]
 
-test "sideways, the door shows the robot and its answer, and each deed can be done" {
-  set_time_limit(120s)
-  phone = open_viewport(each(sideways_phones))
+test "on a phone, the door shows the robot and its answer, and each deed can be done" {
+  set_time_limit(180s)
+  phone = open_viewport(each(sideways_phones + [(375, 667), (390, 664), (360, 640)]))
   tab = phone.tab
   for index, title in endings_at_the_door {
     resume(tab, until_leaving(:lamp, to_the_door))
@@ -334,20 +334,6 @@ test "in any window, scrolling reaches the end of the story and the last choice"
         viewport.tab.hover(css(part))
       }
     }
-  }
-}
-
-test "upright, the robot's answer is in view at the door, and each deed can be done" {
-  set_time_limit(180s)
-  phone = open_viewport(each((375, 667), (390, 664), (360, 640)))
-  tab = phone.tab
-  for index, title in endings_at_the_door {
-    resume(tab, until_leaving(:lamp, to_the_door))
-    walk(tab, 1)
-    expect tab.texts(css(".answer")) == ["I came because Ilse is cold, and I am carrying the heat."]
-    phone.expect_in_view(css(".answer"))
-    tab.tap(way(index + 1))
-    expect tab.texts(css("h2")) == [title]
   }
 }
 
