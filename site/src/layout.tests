@@ -230,6 +230,10 @@ test "sideways, the decision stays in view as one memory after another is compar
 test "at 844 by 390, the mark for an unread name doesn't push a conclusion out of view" {
   phone = open_viewport((844, 390))
   resume(phone.tab, [:go(:cairn)])
+  for number in 1..=2 {
+    phone.expect_in_view(css(".conclusion:nth-of-type({number})"))
+  }
+
   expect phone.tab.bounding_box(css(".unkept")).height == line
 }
 
