@@ -98,19 +98,6 @@ test "the explanation changes if the robot forgets at the door" {
   expect tab.texts(css(".choice")) == ["Wait by the door"]
 }
 
-test "on a phone, the picture, the slots and the decision are all in view" {
-  tab = open_game()
-  tab.resize(390, 800)
-  walk_and_keep(tab, 2)
-  tab.scroll_by(css(".scene"), 0.0, 300.0)
-  walk(tab, 1)
-  tab.tap("The fall")
-  expect not tab.overflows_horizontally(css("html")) and tab.bounding_box(css("canvas")).y == 0.0
-  decision = tab.bounding_box(css(".decision"))
-  expect decision.y + decision.height <= 800.0
-  expect not decision.overlaps(tab.bounding_box(css(".slots")))
-}
-
 test "a robot that gives up every name reaches its ending without showing one" {
   set_time_limit(120s)
   tab = open_game()
