@@ -1,8 +1,10 @@
 import test_tabs { css, open_tab, wait }
 
 import ./player {
-  carry_the_cell_down, erase, open_game, walk, walk_and_keep, walk_and_pass, walk_and_trade, way,
+  carry_the_cell_down, erase, open_game, resume, walk, walk_and_keep, walk_and_pass, walk_and_trade,
+  way,
 }
+import ./routes { the_plain_way }
 
 with test_tabs
 
@@ -55,6 +57,21 @@ test "erasing a memory takes its conclusions, and closes their way" {
   expect tab.is_disabled(way(3)) and tab.has_text(way(3), "needs “I have a friend”")
 }
 
+test "a memory is put back by a second click, and a robot can be left with no belief" {
+  tab = open_game()
+  expect tab.is_disabled("Start over")
+  tab.click("The fall")
+  expect tab.texts(css(".decision h3")) == ["Memory: The fall"]
+  tab.click(css(".slot", text: "The fall"))
+  expect tab.texts(css(".decision h3")) == ["Which way down?"] and tab.count(css(".slot")) == 6
+  erase(tab, "The map")
+  expect tab.is_enabled("Start over")
+  erase(tab, "A voice")
+  expect tab.texts(css(".web")) == ["Nothing that I have adds up to anything."]
+  wait(4s)
+  expect tab.count(css(".gap")) == 3 and tab.count(css(".conclusion, .afterimage")) == 0
+}
+
 test "a double click makes one move" {
   tab = open_game()
   walk(tab, 2)
@@ -96,6 +113,46 @@ test "the explanation changes if the robot forgets at the door" {
   erase(tab, "My name")
   expect tab.is_visible("I came because the ground sloped.")
   expect tab.texts(css(".choice")) == ["Wait by the door"]
+}
+
+test "a robot that is only somebody says so, and lists the memories that prove nothing" {
+  tab = open_game()
+  resume(tab, the_plain_way)
+  for title in ["The map", "Work order"] { erase(tab, title) }
+  expect tab.texts(css(".answer, .answer + p")) == [
+    "I do not know why I came. But it was I who came.",
+    "I know this because I kept a voice and my name. "
+      + "I also have a sunrise and a fall. They prove nothing. I kept them anyway. "
+      + "There are 2 gaps in my account. I hope that they were small.",
+  ]
+  expect tab.texts(css(".choice")) == ["Wait by the door"]
+  expect tab.is_visible("7 other things did not occur to me.")
+}
+
+test "an ending is listed in its place, among what the others need" {
+  tab = open_game()
+  resume(tab, the_plain_way)
+  tab.click(css(".choice span", text: "Recover the records"))
+  expect tab.texts(css(".scene .eyebrow, .scene h2")) == ["The end", "Order Closed"]
+  expect tab.texts(css(".decision h3, .endings li")) == [
+    "Endings found: 1 of 8", "needs “I can bring heat”", "needs “My own cell fits”",
+    "needs “She is alive”", "needs “I have a friend”", "needs “It is my home”",
+    "needs “It is worth seeing”", "Order Closed", "needs nothing at all",
+  ]
+}
+
+test "a robot that has lost its name can still be somebody, and come home" {
+  tab = open_game()
+  resume(tab, [
+    :go(:mast), :let_pass, :go(:tracks), :keep, :go(:overlook), :let_pass, :go(:signpost), :keep,
+    :erase(:own_name), :go(:pipeline), :let_pass, :go(:panels), :let_pass, :go(:crates), :let_pass,
+    :go(:lamp), :let_pass, :go(:door),
+  ])
+  wait(4s)
+  expect tab.texts(css(".explanation p"))[..2]
+    == ["I have lost my name, but I had one.", "I did not come. I came back. I live here."]
+  expect tab.name_of(css("canvas")).starts_with("A robot in a crater. Its labels: Me, ")
+  expect not tab.screen().contains("Tuppence") and not tab.has_text(css("main"), "Tuppence")
 }
 
 test "a robot that gives up every name reaches its ending without showing one" {

@@ -30,6 +30,13 @@ pub const to_the_cold_door: List<Move> = [
   :let_pass, :erase(:own_name), :go(:lamp), :let_pass, :go(:door),
 ]
 
+// It takes only ways that need no belief, and lets every offer pass.
+pub const the_plain_way: List<Move> = [
+  :go(:mast), :let_pass, :go(:tracks), :let_pass, :go(:overlook), :let_pass, :go(:signpost),
+  :let_pass, :go(:pipeline), :let_pass, :go(:panels), :let_pass, :go(:crates), :let_pass,
+  :go(:lamp), :let_pass, :go(:door),
+]
+
 // The next three end at the water line, where the first slot freezes, and let its offer pass. Each
 // is named for what it keeps on the way, which fills the robot in the first two.
 pub const with_call_and_tracks: List<Move> = [

@@ -1,7 +1,7 @@
 // Where the labels go, once the picture has come to rest.
 import random
 
-import ../routes { to_crowded_labels }
+import ../routes { the_plain_way, to_crowded_labels, until_reaching }
 import ../rules/journey { Journey, Move, replay }
 import ../rules/playthroughs { wander }
 
@@ -38,11 +38,8 @@ fn Still.is_whole(self, subject: Subject) -> Bool {
     and area.to.y <= @camera.height
 }
 
-const to_the_front_path: List<Move> = [
-  :go(:mast), :let_pass, :go(:tracks), :let_pass, :go(:overlook), :let_pass, :go(:signpost),
-  :let_pass, :go(:pipeline), :let_pass, :go(:panels), :let_pass, :go(:crates), :keep, :go(:lamp),
-  :keep,
-]
+const to_the_front_path: List<Move> =
+  until_reaching(:crates, the_plain_way) + [:keep, :go(:lamp), :keep]
 
 test "on a phone, the overview has the labels of the last two ledges" {
   canvas = each(sideways, upright)

@@ -3,7 +3,7 @@ import test_tabs { BrowserTab, css, wait }
 
 import ../rules/journey { Move, replay }
 import ../player { open_game, resume, walk, walk_and_keep, walk_and_trade }
-import ../routes { to_the_door, until_reaching, with_call_and_tracks }
+import ../routes { the_plain_way, to_the_door, until_reaching, with_call_and_tracks }
 
 with test_tabs
 
@@ -79,6 +79,13 @@ test "the fall doesn't fit further down, once the way to the mirror can't open" 
   resume(tab, to_the_sign + [:let_pass])
   tab.click("The fall")
   expect tab.texts(css(".consequences li")) == ["No belief would fall."]
+}
+
+test "the last offer tells a robot with no name nothing new, and nothing is further down" {
+  tab = open_game()
+  resume(tab, [Move.erase(:own_name)] + until_reaching(:lamp, the_plain_way))
+  expect tab.texts(css(".decision h3")) == ["Something new: A low lamp"]
+  expect tab.texts(css(".consequences li")) == ["It tells me nothing new."]
 }
 
 fn warning_for(tab: BrowserTab, title: Str) -> List<Text> {
