@@ -29,7 +29,3 @@
   30% { color: #fff3e0; text-shadow: 0 0 0.5rem var(--loss) }
   to { top: -1rem; left: 0.6rem; opacity: 0 }
 }
-
-@media (max-width: 60rem) {
-  .account { padding-inline: 1rem }
-}

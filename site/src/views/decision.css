@@ -54,20 +54,3 @@ footer button:hover { filter: brightness(1.15) }
 .endings { display: flex; flex-wrap: wrap; gap: 0.3rem; margin: 0; padding: 0; list-style: none }
 .endings li { margin: 0; padding: 0.1rem 0.55rem; border: 1px dashed var(--rule); border-radius: 1rem; font-size: 0.72rem; color: var(--faint) }
 .endings .found { border: 1px solid var(--memory); color: var(--memory) }
-
-@media (max-width: 60rem) {
-  .decision { gap: 0.3rem; padding: 0.6rem 1rem 0.7rem }
-  .welcome { margin-bottom: 0.1rem; font-size: 0.78rem }
-  .cold-switch { margin-bottom: 0 }
-  .ask, .cold-switch label { font-size: 0.95rem }
-}
-
-@media (orientation: landscape) and ((max-height: 30rem) or ((max-width: 60rem) and (max-height: 42rem))) {
-  .decision { gap: 0.25rem; padding: 0.45rem 0.75rem 0.6rem }
-  .choice, footer button { min-height: 2.25rem }
-  .choice { padding-block: 0.15rem; font-size: 0.95rem }
-  .welcome { margin-bottom: 0; font-size: 0.75rem }
-  .ask, .recollection { font-size: 0.9rem; line-height: 1.25 }
-  footer { gap: 0.3rem; margin-top: 0.1rem }
-  footer button { padding-inline: 0.5rem }
-}

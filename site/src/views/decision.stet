@@ -11,7 +11,7 @@ import ../story/memories { Memory, recollection }
 import ./consequences { Consequences, Prospects }
 import ./landscape
 
-// style.css needs this to tell whether the decision can stay in view without hiding the story.
+// layouts.css needs this to tell whether the decision can stay in view without hiding the story.
 fn report_height(decision: HTMLElement) {
   height = decision.get_bounding_client_rect().height
   document.body.style.set_property("--decision-height", "{height}px")

@@ -79,23 +79,3 @@
 }
 
 @keyframes chill { to { opacity: 0.35 } }
-
-@media (max-width: 42rem) {
-  .slots { grid-template-columns: repeat(5, minmax(0, 1fr)); grid-auto-rows: 3.7rem; row-gap: 0.4rem }
-  .offered, .tally { grid-area: 1 / 5 / 3 }
-  .slot, .vacant, .frozen, .offered { gap: 0.15rem; font-size: 0.8rem; line-height: 1 }
-  .slots :global(svg) { width: 1.15rem; height: 1.15rem }
-}
-
-@media (orientation: landscape) and ((max-height: 30rem) or ((max-width: 60rem) and (max-height: 42rem))) {
-  .slots {
-    grid-template: minmax(0, 1fr) / repeat(9, minmax(0, 1fr));
-    height: var(--slots-height);
-    padding: 0.25rem 0.3rem;
-    background: var(--night);
-  }
-
-  .offered, .tally { grid-area: auto }
-  .slot, .vacant, .frozen, .offered { gap: 0.1rem; padding: 0; font-size: 0.8rem; line-height: 1 }
-  .slots :global(svg) { width: 1rem; height: 1rem }
-}

@@ -32,12 +32,3 @@ path {
 
 path.doomed { stroke: var(--loss); stroke-opacity: 1 }
 .belief.doomed { border: 1px dashed var(--loss); background: #2e1a24; color: var(--loss) }
-
-/* There's no room for the threads here, and on an upright phone the slots take two rows. */
-@media (max-width: 42rem) {
-  .web { height: auto; padding-bottom: 0.7rem }
-  svg { display: none }
-  ul { display: flex; flex-wrap: wrap; gap: 0.25rem }
-  p { padding: 0 }
-  .belief { position: static; translate: none; margin: 0; font-size: 0.8rem }
-}
