@@ -4,6 +4,8 @@ import random
 import ../routes { the_plain_way, to_crowded_labels, until_reaching }
 import ../rules/journey { Journey, Move, replay }
 import ../rules/playthroughs { wander }
+import ./subjects
+import ./terrain
 
 // The title and the toolbar cover this much of the picture on a touch screen.
 const header_height = 48.0
@@ -27,7 +29,8 @@ fn at_rest(journey: Journey, canvas: Point, is_overview: Bool, letter: F64 = nar
     widths[subject] = F64(text.size) * letter * type_size(camera).round()
   }
 
-  Still { camera, motion, areas: arrange(camera, motion, widths, journey.route(), header_height) }
+  best_spots = subjects.in_picture(camera, motion, journey.route())
+  Still { camera, motion, areas: arrange(camera, motion, best_spots, widths, header_height) }
 }
 
 fn Still.is_whole(self, subject: Subject) -> Bool {
@@ -122,11 +125,11 @@ test "a label stays near its own spot, and a way's stays on it" (seed: Int, is_o
   for journey in wander(seed) {
     still = at_rest(journey, drawn_canvas(seed), is_overview)
     size = type_size(still.camera)
-    for subject, spot in spots(still.camera, still.motion, journey.route()) {
+    for subject, spot in subjects.in_picture(still.camera, still.motion, journey.route()) {
       area = still.areas.get(subject) else continue
 
       // A pin can be any length, so long as the label hangs under its landmark.
-      level = if is_pinned(subject, still.motion) { area.middle().y } else { spot.y }
+      level = if hangs_below(subject, still.motion) { area.middle().y } else { spot.y }
       expect area.distance(Point(spot.x, level)) <= 5.0 * size
       if subject is :place(place) and place != :door and journey.ways_down().has(place) {
         expect area.distance(spot) == 0.0
