@@ -2,6 +2,7 @@
 import ../game
 import ../rules/forecast
 import ../rules/labels
+import ../rules/lookahead
 import ../story/beliefs { Belief }
 import ../story/memories { Memory }
 
@@ -13,7 +14,7 @@ pub view Consequences(memory: Memory) {
     if @ahead.lost.is_empty() {
       <li>
         "No belief would fall."
-        if forecast.fits_below(game.journey, memory) { " But it may fit something further down." }
+        if lookahead.fits_below(game.journey, memory) { " But it may fit something further down." }
       </li>
     } else {
       <li class="loss">"I would stop believing {quoted(@ahead.lost)}."</li>
@@ -50,7 +51,7 @@ pub view Prospects(memory: Memory) {
   <ul class="consequences">
     if not @beliefs.is_empty() {
       <li class="gain">"With it, I could believe {quoted(@beliefs)}."</li>
-    } else if forecast.fits_below(game.journey, memory) {
+    } else if lookahead.fits_below(game.journey, memory) {
       <li>"It tells me nothing new yet, but it may fit something further down."</li>
     } else {
       <li>"It tells me nothing new."</li>
