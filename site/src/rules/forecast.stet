@@ -55,6 +55,8 @@ pub fn of(now: Journey, move: Move) -> Forecast {
         and (later is none or labels.label(without_offer, subject) != words))
   }
 
+  // A way or a deed is listed when its belief is lost, even if an offer or a freezing slot holds it
+  // back for now. The two proofs below say what that means for the moves that the player has.
   claim every place: Place {
     result.closed_ways.has(place)
       == (place.ledge == now.place.ledge + 1
@@ -62,36 +64,19 @@ pub fn of(now: Journey, move: Move) -> Forecast {
         and result.lost.has(belief))
   }
 
-  // There's no undo, so an erasure never takes a choice from a player who wasn't warned.
-  claim every place: Place {
-    if move is :erase(_) and now.allows(:go(place)) and not then.allows(:go(place)) {
-      result.closed_ways.has(place)
-    }
-  }
-
-  claim every ending: Ending {
-    if move is :erase(_) and not now.is_freezing() {
-      result.closed_endings.has(ending)
-        == (now.allows(:finish(ending)) and not then.allows(:finish(ending)))
-    }
-  }
-
-  // A freezing slot holds back every deed, but the warning still names those that would go.
   claim every ending: Ending {
     result.closed_endings.has(ending)
       == (now.place == :door and ending.gate is some(belief) and result.lost.has(belief))
   }
 
-  var next = copy now, passed_up = copy now
+  var next = copy now
   _ = next.play(move)
-  _ = passed_up.play(:let_pass)
-  _ = passed_up.play(move)
   Forecast {
     gained: only_in(next.mind, now.mind),
     lost: only_in(now.mind, next.mind),
     has_circle: leaves_circle(now.mind, next.mind),
     lost_names: Name.all.filter(name => knows(now.mind, name) and not knows(next.mind, name)),
-    lost_labels: fading(now, next, passed_up),
+    lost_labels: fading(now, next, move),
     closed_ways: closing(now, next.mind),
     closed_endings: Ending.all.filter(
       ending => now.place == :door
@@ -101,7 +86,22 @@ pub fn of(now: Journey, move: Move) -> Forecast {
   }
 }
 
-// A player who pays the cold is warned of each choice that erasing another memory would have left.
+// There's no undo, so an erasure never takes a choice from a player who wasn't warned. Nor is the
+// player warned of a deed that would stay.
+pub proof fn erasing_hides_no_loss(now: Journey, memory: Memory, place: Place, ending: Ending) {
+  spec then = played(now, :erase(memory))
+  claim if of(now, :erase(memory)) returns warning {
+    if now.allows(:go(place)) and not then.allows(:go(place)) { warning.closed_ways.has(place) }
+  }
+
+  claim if not now.is_freezing() and of(now, :erase(memory)) returns warning {
+    warning.closed_endings.has(ending)
+      == (now.allows(:finish(ending)) and not then.allows(:finish(ending)))
+  }
+}
+
+// A freezing slot already holds back every way and deed. So a player who pays the cold is warned of
+// each choice that erasing another memory would have left.
 pub proof fn paying_hides_no_loss(now: Journey, memory: Memory, other: Memory, choice: Move) {
   require now.offer is none and now.allows(:erase(memory))
   require played(now, :erase(other)).allows(choice)
@@ -112,11 +112,17 @@ pub proof fn paying_hides_no_loss(now: Journey, memory: Memory, other: Memory, c
   }
 }
 
-fn fading(now: Journey, next: Journey, passed_up: Journey) -> List<Subject> {
+// The labels that the move would take away or reword. A trade also keeps the offer, which can
+// reword one for the better, as the sign turns "Halcyon" into "Home". So new words count as a loss
+// only if the move would change them without the offer too.
+fn fading(now: Journey, next: Journey, move: Move) -> List<Subject> {
+  var without_offer = copy now
+  _ = without_offer.play(:let_pass)
+  _ = without_offer.play(move)
   labels.subjects.filter(subject => {
     words = labels.label(now, subject) else return false
     later = labels.label(next, subject) else return true
-    later != words and labels.label(passed_up, subject) != words
+    later != words and labels.label(without_offer, subject) != words
   })
 }
 
