@@ -38,11 +38,7 @@ pub live offer = if @is_walking { none } else { @journey.offer }
 // Nor does it meet the cold until then.
 pub live is_freezing = not @is_walking and @journey.is_freezing()
 
-pub live frozen = if @is_walking {
-  @journey.toll(@journey.place.ledge - 1)
-} else {
-  @journey.frozen()
-}
+pub live frozen = if @is_walking { @journey.frozen_earlier() } else { @journey.frozen() }
 
 // The offer comes first, and then the cold has to be paid.
 pub live owes_memory = @is_freezing and @offer is none

@@ -73,14 +73,14 @@ pub fn Journey.ways_down(self) -> List<Place> {
 const freezing_ledges = [5, 7, 9]
 
 // How many slots the cold has taken by the time that the robot leaves a ledge.
-pub fn Journey.toll(self, ledge: Int) -> Int {
+fn Journey.slots_lost_by(self, ledge: Int) -> Int {
   claim result == 8 - room_on(ledge, @is_cold)
 
   if @is_cold { freezing_ledges.count(freezing => freezing <= ledge) } else { 0 }
 }
 
 // How many memories the robot can take on from here.
-fn Journey.room(self) -> Int { capacity - @toll(@place.ledge) }
+fn Journey.room(self) -> Int { capacity - @slots_lost_by(@place.ledge) }
 
 // A slot that's free freezes at once, but one with a memory in it has to wait for an erasure.
 pub fn Journey.is_freezing(self) -> Bool {
@@ -94,7 +94,14 @@ pub fn Journey.frozen(self) -> Int {
   claim 0 <= result <= 8 - @mind.memories.size
   claim 8 - result == max(room_on(@place.ledge, @is_cold), @mind.memories.size)
 
-  @toll(@place.ledge) - if @is_freezing() { 1 } else { 0 }
+  @slots_lost_by(@place.ledge) - if @is_freezing() { 1 } else { 0 }
+}
+
+// The slots that froze before this stop.
+pub fn Journey.frozen_earlier(self) -> Int {
+  claim result == 8 - room_on(@place.ledge - 1, @is_cold)
+
+  @slots_lost_by(@place.ledge - 1)
 }
 
 pub fn is_open(mind: Mind, gate: Belief?) -> Bool {

@@ -58,7 +58,8 @@ test "the last free slot freezes on arrival, before the offer can have it" {
   expect replay(moves).frozen() == 0 and replay(moves).allows(:keep)
 }
 
-// The ticket's rules, step by step. The game works these out from the place and the memories.
+// A plain model of the slots, which follows README.md's rules for the cold a move at a time. The
+// game instead works out what's frozen from the place and the memories.
 type Row { held: Int = 6, frozen: Int = 0, is_freezing: Bool = false, given_up: Int = 0 }
 
 fn Row.has_free_slot(self) -> Bool { @held + @frozen < 8 }

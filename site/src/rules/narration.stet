@@ -51,7 +51,7 @@ pub fn scene(journey: Journey) -> Text {
 
   thought = tell(journey.mind, [scenes.thought(journey.place)])
   seen = "{scenes.sight(journey.place)} {thought}"
-  has_frozen = journey.frozen() > journey.toll(journey.place.ledge - 1)
+  has_frozen = journey.frozen() > journey.frozen_earlier()
   say(journey.mind, if has_frozen { "{seen.trim()} A slot has frozen." } else { seen.trim() })
 }
 
