@@ -30,6 +30,27 @@ test "the robot wakes with six memories, and three conclusions" {
   ]
 }
 
+test "the example in README.md plays as it's shown" {
+  tab = open_game()
+  tab.click("Survey cairn")
+  wait(2500ms)
+  expect tab.is_visible("Four letters, stitched in red on the cuff of a glove: [name unread].")
+  tab.click("Keep it")
+  expect tab.texts(css(".conclusion")).last()
+    == "The voice has a name, and it is Ilse. I have a friend below."
+  expect tab.texts(css(".choice:enabled span")).has("Our bench")
+  tab.click("Her name")
+  expect tab.texts(css(".consequences li")) == [
+    "I would stop believing “I have a friend”.",
+    "I could no longer say “Ilse”.",
+    "The way to “Our bench” would close.",
+  ]
+  tab.click("Erase it")
+  wait(4s)
+  expect tab.count(css(".gap")) == 1
+  expect tab.texts(css(".closed > *")) == ["A plank on two stones", "needs “I have a friend”"]
+}
+
 test "a ninth memory can be kept only in place of another" {
   tab = open_game()
   walk_and_keep(tab, 2)
